@@ -1,6 +1,5 @@
 // These tests call the real C code.
-
-fn at(x: geometry.Coordinate, y: geometry.Coordinate) -> Point { Point { x, y } }
+import ./geometry { at }
 
 test "a report on a long road goes to a short one whose midpoint is closer" {
   roads: List<Centerline> = [[at(0, 0), at(1000, 0)], [at(50, 100), at(50, 200)]]
