@@ -4,10 +4,18 @@ import ./geometry { Line, Point }
 import ./meters { Length }
 import ./midpoint { Centerline }
 import ./rows { BadInput, Row }
+import ./street_names
 
 pub const columns: [Str] = ["road", "street", "owner", "width", "bridge", "centerline"]
 
-pub data Stretch { road: Text, street: Text, owner: Text, width: Length, is_bridge: Bool }
+pub data Stretch {
+  road: Text,
+  street: Text,
+  street_key: Text,
+  owner: Text,
+  width: Length,
+  is_bridge: Bool,
+}
 
 // A straight piece of a stretch.
 pub data Segment { stretch: Stretch, line: Line }
@@ -39,6 +47,7 @@ fn read_segments(row: Row) -> List<Segment> {
   stretch = Stretch {
     road: row.required_cell("road"),
     street: row.cell("street"),
+    street_key: street_names.key(row.cell("street")),
     owner: row.required_cell("owner"),
     width: meters.read_length(row.cell("width"))
       else fail row.error("width must be a number of meters, from 0 to 10,000,000"),

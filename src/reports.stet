@@ -1,0 +1,25 @@
+// Reads the reports file.
+import ./geometry { Point }
+import ./meters
+import ./rows
+import ./street_names
+
+pub const columns: [Str] = ["report", "x", "y", "street"]
+
+// `street_key` is from `street_names.key`, and is empty if the reporter named no street.
+pub data Report { id: Text, point: Point, street_key: Text = "" }
+
+// No two reports may have the same id, or one pothole could be sent to two crews.
+pub fn read(text: Str) -> List<Report> {
+  var found = List<Report>(), ids = Set<Text>()
+  rows.each_row(text, columns, row => {
+    id = row.required_cell("report")
+    if not ids.add(id) { fail row.error("report {id} appears twice") }
+
+    point = meters.read_point(row.cell("x"), row.cell("y"))
+      else fail row.error("x and y must be numbers of meters, up to 10,000,000 either way")
+    found.push(Report { id, point, street_key: street_names.key(row.cell("street")) })
+  })
+
+  found
+}
