@@ -61,3 +61,37 @@ pub proof fn splitting_keeps_distance(line: Line, cut: Point, point: Point) {
     Line { ..line, start: cut }.squared_distance(point),
   )
 }
+
+// A rectangle, with its edges included.
+pub data Bounds { left: Coordinate, right: Coordinate, bottom: Coordinate, top: Coordinate }
+
+pub fn Line.bounds(self) -> Bounds {
+  Bounds {
+    left: min(@start.x, @end.x),
+    right: max(@start.x, @end.x),
+    bottom: min(@start.y, @end.y),
+    top: max(@start.y, @end.y),
+  }
+}
+
+pub fn Bounds.union(self, other: Bounds) -> Bounds {
+  Bounds {
+    left: min(@left, other.left),
+    right: max(@right, other.right),
+    bottom: min(@bottom, other.bottom),
+    top: max(@top, other.top),
+  }
+}
+
+// How far outside the point is, going by one axis alone. Nothing inside can be closer than that.
+pub fn Bounds.clearance(self, point: Point) -> Int {
+  max(max(@left - point.x, point.x - @right), max(@bottom - point.y, point.y - @top))
+}
+
+// Interleaves the bits of x and y. Points that are close in this order tend to be close on the map.
+pub fn Point.z_order(self) -> Int {
+  (x, y) = (@x + 1_000_000_000, @y + 1_000_000_000)
+  var order = 0
+  for bit in reverse 0..31 { order = order * 4 + ((x >> bit) & 1) * 2 + ((y >> bit) & 1) }
+  order
+}

@@ -1,0 +1,111 @@
+import random
+import ./geometry { Line, at }
+import ./reports
+import ./roads { Stretch }
+import ./verdicts { limits, summary }
+
+// Routes reports such as "10,2,Elm St" on the roads in some rows of a roads file.
+fn outcomes(road_rows: Str, places: [Str]) -> List<Text> {
+  segments = roads.read("road,street,owner,width,bridge,centerline\n{road_rows}")
+    .flat_map(road => road.segments)
+  report_rows = List.filled_by(places.size, i => "{i},{places[i]}").join("\n")
+  route(segments, reports.read("report,x,y,street\n{report_rows}"), limits).map(summary)
+}
+
+test "distance follows the bends, and not the line between a road's ends" {
+  map = """
+    A,Hook Road,City,6,,"LINESTRING (0 0, 0 200, 200 200, 200 0)"
+    """
+  expect outcomes(map, ["100,201,", "100,0,", "-28,50,", "-28.01,50,"])
+    == ["City A", "off", "City A", "off"]
+}
+
+test "the edge of a wide road is its owner's, though a lane's centerline is closer" {
+  map = """
+    A,Bypass,State,30,,"LINESTRING (0 0, 500 0)"
+    B,Back Lane,City,4,,"LINESTRING (0 22, 500 22)"
+    """
+  expect outcomes(map, ["90,14,", "90,17.5,", "90,21,", "90,21,bypass"])
+    == ["State A", "close_roads A B", "City B", "other_street B A"]
+}
+
+test "a wide deck doesn't win the lane below it" {
+  map = """
+    A,Bypass,State,30,yes,"LINESTRING (-50 0, 50 0)"
+    B,Back Lane,City,4,,"LINESTRING (0 -90, 0 90)"
+    """
+  expect outcomes(map, ["1,0,Bypass", "10,0,", "11,0,", "0,24,"])
+    == ["bridge A B", "bridge A B", "State A", "City B"]
+}
+
+test "a road that changes owner is divided there" {
+  map = """
+    A,Mill Lane,City,8,,"LINESTRING (0 0, 100 0)"
+    A,Mill Lane,County,8,,"LINESTRING (100 0, 900 0)"
+    """
+  expect outcomes(map, ["92,0,Mill Ln", "99,0,", "108,0,"])
+    == ["City A", "handover A A", "County A"]
+}
+
+test "a report that names no street doesn't name the roads that have none" {
+  map = """
+    A,Elm Street,City,8,,"LINESTRING (0 0, 100 0)"
+    B,,Park,4,,"LINESTRING (0 20, 100 20)"
+    """
+  expect outcomes(map, ["50,0,"]) == ["City A"]
+}
+
+fn any_point(edit rng: random.Rng, extent: Int) -> Point {
+  at(rng.between(-extent, extent), rng.between(-extent, extent))
+}
+
+fn any_segment(edit rng: random.Rng, id: Int, extent: Int) -> Segment {
+  street = "street {rng.below(4)}"
+  stretch = Stretch {
+    road: "{id}",
+    street,
+    street_key: street,
+    owner: "owner {rng.below(3)}",
+    width: rng.below(3000),
+    is_bridge: rng.chance(0.1),
+  }
+
+  // Both sides are multiples of 12, so there are exact points along it to split at.
+  start = any_point(edit rng, extent)
+  step = any_point(edit rng, 500)
+  Segment { stretch, line: Line { start, end: at(start.x + 12 * step.x, start.y + 12 * step.y) } }
+}
+
+fn any_reports(edit rng: random.Rng, count: Size, extent: Int) -> List<Report> {
+  List.filled_by(count, i => Report {
+    id: "{i}",
+    point: any_point(edit rng, extent),
+    street_key: "street {rng.below(8)}",
+  })
+}
+
+test "skipping distant blocks changes no verdict" {
+  var rng = random.new(each(1..=3))
+  segments = List.filled_by(1500, i => any_segment(edit rng, i, 150_000))
+  filed = any_reports(edit rng, 200, 160_000)
+  expect route(segments, filed, limits).map(summary) == filed.map(
+    report => summary(verdicts.judge(segments.map(segment => sight(segment, report)), limits))
+  )
+}
+
+test "splitting every road changes no verdict" (seed: u32) {
+  var rng = random.new(seed), pieces = List<Segment>()
+  segments = List.filled_by(6, i => any_segment(edit rng, i, 8000))
+  for Segment { stretch, line } in segments {
+    twelfths = rng.between(0, 12)
+    cut = at(
+      line.start.x + (line.end.x - line.start.x) / 12 * twelfths,
+      line.start.y + (line.end.y - line.start.y) / 12 * twelfths,
+    )
+    pieces.push(Segment { stretch, line: Line { ..line, end: cut } })
+    pieces.push(Segment { stretch, line: Line { ..line, start: cut } })
+  }
+
+  filed = any_reports(edit rng, 20, 10_000)
+  expect route(pieces, filed, limits) == route(segments, filed, limits)
+}
