@@ -8,17 +8,12 @@ const header: List<Text> = [
   "report", "status", "owner", "road", "street", "meters", "reason", "candidates",
 ]
 
-// The road that a sighting is of, as in "A12 Mill Lane".
-pub fn road_label(sighting: Sighting) -> Text {
-  "{sighting.stretch.road} {sighting.stretch.street}".trim()
-}
-
 // What a reviewer chooses from, as in "City (A12 Mill Lane, 0.40 m, named) or County (B7, 2.10 m)".
 pub fn describe_candidates(candidates: [Sighting]) -> Text {
   candidates
     .map(each => {
       mark = if each.is_named { ", named" } else { "" }
-      "{each.stretch.owner} ({road_label(each)}, {meters.show(each.gap)} m{mark})"
+      "{each.stretch.owner} ({each.stretch.label()}, {meters.show(each.gap)} m{mark})"
     })
     .join(" or ")
 }

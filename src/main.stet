@@ -3,6 +3,7 @@ import cli
 import io
 import system
 import ./assignments
+import ./comparison
 import ./meters { Meters }
 import ./network
 import ./reports { Report }
@@ -12,7 +13,8 @@ import ./verdicts { Limits, Verdict }
 
 // Works out whose road each pothole report is on.
 type Command =
-  | assign(Inputs)  // print each report's owner, as CSV
+  | assign(Inputs)   // print each report's owner, as CSV
+  | compare(Inputs)  // list the reports that the midpoint lookup sent to the wrong crew
 
 type Distance = Meters where 0 <= it <= 10_000_000
 
@@ -53,12 +55,25 @@ fn Inputs.route(self, map: Roads, filed: [Report]) -> List<Verdict> {
   network.route(map.flat_map(road => road.segments), filed, limits)
 }
 
+fn Inputs.load(self) -> (Roads, List<Report>) {
+  (load(@roads, roads.read), load(@reports, reports.read))
+}
+
+fn assign(inputs: Inputs) -> Text {
+  (map, filed) = inputs.load()
+  assignments.to_csv(filed, inputs.route(map, filed))
+}
+
+fn compare(inputs: Inputs) -> Text {
+  (map, filed) = inputs.load()
+  sent = comparison.old_choices(map, filed)
+  comparison.to_text(comparison.cases(filed, sent, inputs.route(map, filed)))
+}
+
 fn output_of(command: Command) -> Text {
   match command {
-    :assign(inputs) => {
-      (map, filed) = (load(inputs.roads, roads.read), load(inputs.reports, reports.read))
-      assignments.to_csv(filed, inputs.route(map, filed))
-    }
+    :assign(inputs) => assign(inputs)
+    :compare(inputs) => compare(inputs)
   }
 }
 

@@ -40,6 +40,50 @@ test "assign prints one row for each report" with scenarios {
   })
 }
 
+// Mill Lane's midpoint is on the county's part, so report 2 reaches the right crew.
+test "compare lists the wrong crews and the reports that it sets aside" with scenarios {
+  with_tool(() => {
+    expect run_command("compare roads reports") == CommandResult {
+      stdout: """
+        Reports
+        4  in all
+        1  went to the right crew
+        1  went to the wrong crew
+        1  set aside for review
+        1  off the network
+
+        Wrong crew
+        Report  Sent to               Belongs to
+        1       Parks (B Park Drive)  City (A Mill Lane, 1.00 m, named)
+
+        Set aside for review
+        Report  Sent to               Why                         Could belong to
+        3       Parks (B Park Drive)  close to two owners' roads  Parks (B Park Drive, 0.00 m, named) or City (A Mill Lane, 1.00 m)
+
+        Off the network
+        Report  Sent to
+        4       County (A Mill Lane)
+
+        """,
+    }
+  })
+}
+
+test "the wrong road of the right owner isn't a wrong crew" with scenarios {
+  with_tool(() => {
+    write_file("roads", roads_file.replace("Parks", "City"))
+    output = run_command("compare roads reports").stdout
+    expect output.contains("3  went to the right crew") and not output.contains("Wrong crew")
+  })
+}
+
+test "a day with no reports has nothing to list" with scenarios {
+  with_tool(() => {
+    write_file("reports", "report,x,y,street\n")
+    expect run_command("compare roads reports").stdout.ends_with("0  off the network\n")
+  })
+}
+
 test "the limits are options" with scenarios {
   with_tool(() => {
     expect run_command("assign roads reports --margin 0.99").stdout.contains("\n3,assigned,Parks,")

@@ -17,6 +17,11 @@ pub data Stretch {
   is_bridge: Bool,
 }
 
+// Names the road for a person, as in "A12 Mill Lane".
+pub fn Stretch.label(self) -> Text {
+  if @street.is_empty() { @road } else { "{@road} {@street}" }
+}
+
 // A straight piece of a stretch.
 pub data Segment { stretch: Stretch, line: Line }
 

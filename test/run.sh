@@ -12,6 +12,10 @@ printf 'report,x,y,street\n1,40,5,\n' > reports.csv
 "$PROGRAM" assign roads.csv reports.csv > out
 grep -qx '1,assigned,City,A,Mill Lane,1.00,,' out
 
+# This one calls the C lookup.
+"$PROGRAM" compare roads.csv reports.csv > out
+grep -qx '1  *Parks (B Park Drive)  City (A Mill Lane, 1.00 m)' out
+
 code=0
 "$PROGRAM" assign roads.csv missing.csv 2> err || code=$?
 test "$code" = 2
