@@ -9,12 +9,15 @@ import ./network
 import ./reports { Report }
 import ./roads { Roads }
 import ./rows { BadInput }
+import ./town
 import ./verdicts { Limits, Verdict }
 
 // Works out whose road each pothole report is on.
 type Command =
-  | assign(Inputs)   // print each report's owner, as CSV
-  | compare(Inputs)  // list the reports that the midpoint lookup sent to the wrong crew
+  | assign(Inputs)             // print each report's owner, as CSV
+  | compare(Inputs)            // list the reports that the midpoint lookup sent to the wrong crew
+  | town_roads(TownRoads)      // print a made-up town's roads file
+  | town_reports(TownReports)  // print a reports file for that town
 
 type Distance = Meters where 0 <= it <= 10_000_000
 
@@ -24,6 +27,16 @@ data Inputs {
   reach: Distance = 25,         // a report farther than this from any pavement is off the network
   margin: Distance = 3,         // review if another owner's road is at most this much farther
   bridge_margin: Distance = 5,  // add this to the margin beside a bridge
+}
+
+data TownRoads {
+  side: town.Side = 1,  // make the town N districts wide and N high
+}
+
+data TownReports {
+  side: town.Side = 1,  // the same as for town-roads
+  count: Size = 40,     // make N reports
+  seed: Int = 1,        // the same seed gives the same reports
 }
 
 Command is cli.Cli
@@ -70,21 +83,23 @@ fn compare(inputs: Inputs) -> Text {
   comparison.to_text(comparison.cases(filed, sent, inputs.route(map, filed)))
 }
 
-fn output_of(command: Command) -> Text {
+fn run(command: Command, print: fn([u8]) fails io.Error) {
   match command {
-    :assign(inputs) => assign(inputs)
-    :compare(inputs) => compare(inputs)
+    :assign(inputs) => print(assign(inputs))
+    :compare(inputs) => print(compare(inputs))
+    :town_roads(options) => town.write_roads(options.side, part => print(part))
+    :town_reports(options) =>
+      town.write_reports(options.side, options.count, options.seed, part => print(part))
   }
 }
 
 fn main() -> u8 {
   command = cli.read<Command>("potholes") catch e { return cli.report(e) }
-  output = output_of(command) catch e {
-    return io.report(e.exit_code, "potholes: {system.unquoted_line(e.message)}")
-  }
-
-  io.with_stdout(print => print(output)) catch e {
-    return io.report(3, "potholes: the output is incomplete: {e}")
+  io.with_stdout(print => run(command, print)) catch e {
+    return match e {
+      Failure(bad) => io.report(bad.exit_code, "potholes: {system.unquoted_line(bad.message)}")
+      io.Error(lost) => io.report(3, "potholes: the output is incomplete: {lost}")
+    }
   }
 
   0

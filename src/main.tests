@@ -84,6 +84,14 @@ test "a day with no reports has nothing to list" with scenarios {
   })
 }
 
+test "the made-up town's files can be compared" with scenarios {
+  with_tool(() => {
+    write_file("roads", run_command("town-roads --side 2").stdout)
+    write_file("reports", run_command("town-reports --side 2 --count 25 --seed 3").stdout)
+    expect run_command("compare roads reports").stdout.starts_with("Reports\n25  in all\n")
+  })
+}
+
 test "the limits are options" with scenarios {
   with_tool(() => {
     expect run_command("assign roads reports --margin 0.99").stdout.contains("\n3,assigned,Parks,")
