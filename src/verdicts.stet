@@ -1,4 +1,6 @@
 // Decides who is responsible for a report, from how far it is from each road around it.
+part proofs/verdicts
+
 import ./meters { Length }
 import ./roads { Stretch }
 
@@ -25,12 +27,71 @@ pub table Doubt | explanation: Str {
 
 pub type Verdict = assigned(Sighting) | review(Doubt, candidates: List<Sighting>) | off_network
 
-pub fn Verdict.is_assigned_to(self, owner: Str) -> Bool {
+pub spec fn Verdict.is_assigned_to(self, owner: Text) -> Bool {
   self is :assigned(nearest) and nearest.stretch.owner == owner
 }
 
+pub spec fn is_nearest(sightings: [Sighting], sighting: Sighting) -> Bool {
+  every other in sightings { sighting.gap <= other.gap }
+}
+
+pub spec fn is_out_of_reach(sightings: [Sighting], limits: Limits) -> Bool {
+  every each in sightings { each.gap > limits.reach }
+}
+
+// The margin that applies when the nearest road is `least` away.
+pub spec fn margin_at(sightings: [Sighting], limits: Limits, least: Int) -> Int {
+  wide = limits.margin + limits.bridge_margin
+  if any each in sightings { each.stretch.is_bridge and each.gap <= least + wide } {
+    wide
+  } else {
+    limits.margin
+  }
+}
+
+// Whether this is on the street that the report named, at or near its closest part.
+pub spec fn is_named_part(
+  sightings: [Sighting],
+  limits: Limits,
+  margin: Int,
+  sighting: Sighting,
+) -> Bool {
+  sighting.is_named and sighting.gap <= limits.reach and every other in sightings {
+    if other.is_named { sighting.gap <= other.gap + margin }
+  }
+}
+
+// Whether no other owner's road is nearly as close as `nearest`, or is the one that was named.
+pub spec fn is_unrivaled(sightings: [Sighting], limits: Limits, nearest: Sighting) -> Bool {
+  margin = margin_at(sightings, limits, nearest.gap)
+  every other in sightings {
+    if other.stretch.owner != nearest.stretch.owner {
+      other.gap > nearest.gap + margin and not is_named_part(sightings, limits, margin, other)
+    }
+  }
+}
+
+pub spec fn belongs_to(sightings: [Sighting], limits: Limits, owner: Text) -> Bool {
+  any each in sightings {
+    each.stretch.owner == owner
+      and each.gap <= limits.reach
+      and is_nearest(sightings, each)
+      and is_unrivaled(sightings, limits, each)
+  }
+}
+
+// The whole rule. Whatever is neither assigned nor off the network goes to review.
+pub spec fn Verdict.follows_from(self, sightings: [Sighting], limits: Limits) -> Bool {
+  (self is :off_network) == is_out_of_reach(sightings, limits) and every owner: Text {
+    @is_assigned_to(owner) == belongs_to(sightings, limits, owner)
+  }
+}
+
 pub fn judge(sightings: [Sighting], limits: Limits) -> Verdict {
+  claim result.follows_from(sightings, limits)
+
   nearest = sightings.min_by(rank) else return :off_network
+  prove is_nearest(sightings, nearest)
   if nearest.gap > limits.reach { return :off_network }
 
   // A point has no height to tell a deck from the road below, and a phone's position is poor there.
@@ -51,6 +112,17 @@ pub fn judge(sightings: [Sighting], limits: Limits) -> Verdict {
   )
 
   rivals = candidates.filter(each => each.stretch.owner != nearest.stretch.owner)
+  prove margin == margin_at(sightings, limits, nearest.gap)
+  prove every each in sightings {
+    is_named_part(sightings, limits, margin, each)
+      == (each.is_named
+        and each.gap <= limits.reach
+        and named is some(best)
+        and each.gap <= best.gap + margin)
+  }
+
+  prove rivals.is_empty() == is_unrivaled(sightings, limits, nearest)
+  proof any_nearest_decides(sightings, limits, nearest)
   if rivals.is_empty() { return :assigned(nearest) }
 
   :review(doubt(nearest, rivals, margin, is_at_bridge), one_for_each_road(candidates))
