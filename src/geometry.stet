@@ -83,9 +83,20 @@ pub fn Bounds.union(self, other: Bounds) -> Bounds {
   }
 }
 
+pub spec fn Bounds.encloses(self, other: Bounds) -> Bool {
+  @left <= other.left and other.right <= @right and @bottom <= other.bottom and other.top <= @top
+}
+
 // How far outside the point is, going by one axis alone. Nothing inside can be closer than that.
 pub fn Bounds.clearance(self, point: Point) -> Int {
   max(max(@left - point.x, point.x - @right), max(@bottom - point.y, point.y - @top))
+}
+
+pub proof fn nothing_is_closer_than_its_bounds(line: Line, point: Point) {
+  claim line.distance(point) >= line.bounds().clearance(point)
+
+  clearance = line.bounds().clearance(point)
+  if clearance > 0 { square_exceeds_clearance(line, point, clearance) }
 }
 
 // Interleaves the bits of x and y. Points that are close in this order tend to be close on the map.

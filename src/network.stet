@@ -1,4 +1,6 @@
 // Finds the roads around each report, and gives it a verdict.
+part proofs/network
+
 import ./geometry { Bounds, Point }
 import ./meters { Length }
 import ./reports { Report }
@@ -7,8 +9,31 @@ import ./verdicts { Limits, Sighting, Verdict }
 
 // Returns one verdict for each report, in order.
 pub fn route(segments: [Segment], reports: [Report], limits: Limits) -> List<Verdict> {
+  claim result.size == reports.size
+
+  // The verdicts are those of measuring to every segment, so the search never misses a road.
+  claim every i, report in reports { result[i].follows_from(sight_all(segments, report), limits) }
+
   blocks = group(segments)
-  reports.map(report => verdicts.judge(look_around(blocks, report, limits.horizon()), limits))
+  var outcomes = List<Verdict>()
+  for done, report in reports {
+    invariant outcomes.size == done
+    invariant every i in 0..done {
+      outcomes[i].follows_from(sight_all(segments, reports[i]), limits)
+    }
+
+    sightings = look_around(blocks, report, limits.horizon())
+    verdict = verdicts.judge(sightings, limits)
+    proof search_is_enough(segments, blocks, report, limits, sightings)
+    proof verdicts.same_verdict(sightings, sight_all(segments, report), limits, verdict)
+    outcomes.push(verdict)
+  }
+
+  outcomes
+}
+
+spec fn sight_all(segments: [Segment], report: Report) -> [Sighting] {
+  segments.map(segment => sight(segment, report))
 }
 
 // The distance to the edge of the pavement. It's 0 anywhere on the pavement, so that a wide road
@@ -27,6 +52,13 @@ fn sight(segment: Segment, report: Report) -> Sighting {
 
 // Segments that are near each other, so that a search can skip them all at once.
 type Block { segments: List<Segment>, bounds: Bounds, widest: Length }
+  claim every each in @segments {
+    @bounds.encloses(each.line.bounds()) and each.stretch.width <= @widest
+  }
+
+spec fn holds(blocks: [Block], segment: Segment) -> Bool {
+  any block in blocks { block.segments.has(segment) }
+}
 
 const block_size = 256
 
@@ -41,11 +73,15 @@ fn Block.add(edit self, take segment: Segment) {
 }
 
 fn group(segments: [Segment]) -> List<Block> {
+  claim every segment: Segment { holds(result, segment) == segments.has(segment) }
+
   var in_order = copy segments
   in_order.sort_by_int(segment => segment.line.start.z_order())
 
   var blocks = List<Block>()
-  for segment in in_order {
+  for done, segment in in_order {
+    invariant every each: Segment { holds(blocks, each) == in_order[..done].has(each) }
+
     if edit blocks.last() is some(block) and block.segments.size < block_size {
       block.add(segment)
     } else {
@@ -56,18 +92,46 @@ fn group(segments: [Segment]) -> List<Block> {
   blocks
 }
 
-// Sights every segment whose pavement is within `horizon`, and maybe a few more.
-fn look_around(blocks: [Block], report: Report, horizon: Size) -> List<Sighting> {
-  var sightings = List<Sighting>()
-  for block in blocks {
-    if block.bounds.clearance(report.point) > horizon + block.widest / 2 { continue }
+// Whether these are sightings of the blocks' segments, with none missing that's within `horizon`.
+spec fn is_full_view(sightings: [Sighting], blocks: [Block], report: Report, horizon: Int) -> Bool {
+  (every segment: Segment {
+    if holds(blocks, segment) and gap(segment, report.point) <= horizon {
+      sightings.has(sight(segment, report))
+    }
+  })
+    and every each in sightings {
+      any segment: Segment { holds(blocks, segment) and each == sight(segment, report) }
+    }
+}
 
-    for segment in block.segments {
-      if segment.line.bounds().clearance(report.point) <= horizon + segment.stretch.width / 2 {
-        sightings.push(sight(segment, report))
-      }
+fn look_around(blocks: [Block], report: Report, horizon: Size) -> List<Sighting> {
+  claim is_full_view(result, blocks, report, horizon)
+
+  var sightings = List<Sighting>()
+  for done, block in blocks {
+    invariant is_full_view(sightings, blocks[..done], report, horizon)
+
+    proof bounds_are_safe(block.segments, report.point)
+    if block.bounds.clearance(report.point) <= horizon + block.widest / 2 {
+      sightings.append(block.look_around(report, horizon))
     }
   }
 
   sightings
+}
+
+fn Block.look_around(self, report: Report, horizon: Size) -> List<Sighting> {
+  claim every each in @segments {
+    if gap(each, report.point) <= horizon { result.has(sight(each, report)) }
+  }
+
+  claim every each in result {
+    any segment in @segments { each == sight(segment, report) }
+  }
+
+  proof bounds_are_safe(@segments, report.point)
+  @segments.filter_map(each => {
+    is_near = each.line.bounds().clearance(report.point) <= horizon + each.stretch.width / 2
+    if is_near { sight(each, report) } else { none }
+  })
 }
