@@ -19,6 +19,11 @@ pub type Finding = right_crew | wrong_crew | set_aside | off_network
 
 // Only the owner matters, so another road of the right owner still counts as the right crew.
 pub fn Case.finding(self) -> Finding {
+  // Rule 6.
+  claim (result == :wrong_crew)
+    == (@verdict is :assigned(_) and not @verdict.is_assigned_to(@sent.owner))
+  claim (result == :right_crew) == @verdict.is_assigned_to(@sent.owner)
+
   match @verdict {
     :assigned(nearest) => if nearest.stretch.owner == @sent.owner {
       :right_crew

@@ -1,5 +1,5 @@
 // Finds the roads around each report, and gives it a verdict.
-part proofs/network
+part promises, proofs/network
 
 import ./geometry { Bounds, Point }
 import ./meters { Length }

@@ -22,3 +22,27 @@ proof fn search_is_enough(
   claim verdicts.covers(sightings, sight_all(segments, report), limits)
   claim verdicts.covers(sight_all(segments, report), sightings, limits)
 }
+
+proof fn split_is_covered(
+  before: [Segment],
+  after: [Segment],
+  whole: Segment,
+  first: Segment,
+  second: Segment,
+  report: Report,
+  limits: Limits,
+) {
+  require is_split_into(whole, first, second)
+  require before.has(whole), after.has(first), after.has(second)
+  require every each in before { each == whole or after.has(each) }
+  require every each in after { each == first or each == second or before.has(each) }
+
+  claim verdicts.covers(sight_all(before, report), sight_all(after, report), limits)
+  claim verdicts.covers(sight_all(after, report), sight_all(before, report), limits)
+
+  geometry.splitting_keeps_distance(whole.line, first.line.end, report.point)
+  prove gap(whole, report.point) == min(gap(first, report.point), gap(second, report.point))
+  prove sight_all(before, report).has(sight(whole, report))
+  prove sight_all(after, report).has(sight(first, report))
+  prove sight_all(after, report).has(sight(second, report))
+}

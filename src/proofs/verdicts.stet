@@ -106,3 +106,21 @@ pub proof fn same_verdict(a: [Sighting], b: [Sighting], limits: Limits, verdict:
     owner_carries_over(b, a, limits, owner)
   }
 }
+
+pub proof fn rival_forces_review(
+  sightings: [Sighting],
+  limits: Limits,
+  nearest: Sighting,
+  rival: Sighting,
+) {
+  require sightings.has(nearest), is_nearest(sightings, nearest), nearest.gap <= limits.reach
+  require sightings.has(rival), rival.stretch.owner != nearest.stretch.owner
+  require rival.gap <= nearest.gap + margin_at(sightings, limits, nearest.gap)
+
+  claim every verdict: Verdict {
+    if verdict.follows_from(sightings, limits) { verdict is :review(_, _) }
+  } by {
+    if verdict is :assigned(chosen) { prove verdict.is_assigned_to(chosen.stretch.owner) }
+    any_nearest_decides(sightings, limits, nearest)
+  }
+}

@@ -1,0 +1,123 @@
+// The rules in NOTES.md, proved of `route` for every map, report and limit.
+part of network
+
+spec fn is_nearest(segments: [Segment], segment: Segment, point: Point) -> Bool {
+  segments.has(segment) and every other in segments { gap(segment, point) <= gap(other, point) }
+}
+
+// Whether `first` and `second` are `whole` cut in two. They may get road ids of their own.
+spec fn is_split_into(whole: Segment, first: Segment, second: Segment) -> Bool {
+  whole.line.passes_through(first.line.end)
+    and first.line.start == whole.line.start
+    and first.line.end == second.line.start
+    and second.line.end == whole.line.end
+    and first.stretch == roads.Stretch { ..whole.stretch, road: first.stretch.road }
+    and second.stretch == roads.Stretch { ..whole.stretch, road: second.stretch.road }
+}
+
+// Rule 1. `after` is the map `before` with one segment split, and may be in any order.
+pub proof fn splitting_changes_no_owner(
+  before: [Segment],
+  after: [Segment],
+  whole: Segment,
+  first: Segment,
+  second: Segment,
+  reports: [Report],
+  limits: Limits,
+  i: Size,
+) {
+  require i < reports.size, is_split_into(whole, first, second)
+  require before.has(whole), after.has(first), after.has(second)
+  require every each in before { each == whole or after.has(each) }
+  require every each in after { each == first or each == second or before.has(each) }
+
+  claim every owner: Text {
+    route(after, reports, limits)[i].is_assigned_to(owner)
+      == route(before, reports, limits)[i].is_assigned_to(owner)
+  }
+
+  claim (route(after, reports, limits)[i] is :off_network)
+    == (route(before, reports, limits)[i] is :off_network)
+
+  split_is_covered(before, after, whole, first, second, reports[i], limits)
+  (old_view, new_view) = (sight_all(before, reports[i]), sight_all(after, reports[i]))
+  prove every verdict: Verdict {
+    if verdict.follows_from(old_view, limits) { verdict.follows_from(new_view, limits) }
+  } by {
+    verdicts.same_verdict(old_view, new_view, limits, verdict)
+  }
+}
+
+// Rule 2. It holds whatever street the report names.
+pub proof fn close_calls_are_reviewed(
+  segments: [Segment],
+  nearest: Segment,
+  rival: Segment,
+  reports: [Report],
+  limits: Limits,
+  i: Size,
+) {
+  require i < reports.size, is_nearest(segments, nearest, reports[i].point)
+  require gap(nearest, reports[i].point) <= limits.reach
+  require segments.has(rival), rival.stretch.owner != nearest.stretch.owner
+  require gap(rival, reports[i].point) - gap(nearest, reports[i].point)
+    <= limits.margin
+      + if nearest.stretch.is_bridge or rival.stretch.is_bridge { limits.bridge_margin } else { 0 }
+
+  claim route(segments, reports, limits)[i] is :review(_, _)
+
+  view = sight_all(segments, reports[i])
+  prove view.has(sight(nearest, reports[i])) and view.has(sight(rival, reports[i]))
+  prove verdicts.is_nearest(view, sight(nearest, reports[i]))
+  verdicts.rival_forces_review(view, limits, sight(nearest, reports[i]), sight(rival, reports[i]))
+}
+
+// Rule 3, with the size that `route` claims.
+pub proof fn only_distant_reports_are_off_the_network(
+  segments: [Segment],
+  reports: [Report],
+  limits: Limits,
+  i: Size,
+) {
+  require i < reports.size
+
+  claim (route(segments, reports, limits)[i] is :off_network)
+    == every each in segments { gap(each, reports[i].point) > limits.reach }
+}
+
+// Rule 4.
+pub proof fn crews_get_only_their_own_roads(
+  segments: [Segment],
+  nearest: Segment,
+  owner: Text,
+  reports: [Report],
+  limits: Limits,
+  i: Size,
+) {
+  require i < reports.size, is_nearest(segments, nearest, reports[i].point)
+
+  claim if route(segments, reports, limits)[i].is_assigned_to(owner) {
+    nearest.stretch.owner == owner and gap(nearest, reports[i].point) <= limits.reach
+  }
+}
+
+// Rule 5. Without it, sending every report to review would keep the other rules.
+pub proof fn plain_cases_are_assigned(
+  segments: [Segment],
+  nearest: Segment,
+  reports: [Report],
+  limits: Limits,
+  i: Size,
+) {
+  require i < reports.size, is_nearest(segments, nearest, reports[i].point)
+  require gap(nearest, reports[i].point) <= limits.reach
+  require every other in segments {
+    if other.stretch.owner != nearest.stretch.owner {
+      gap(other, reports[i].point)
+          > gap(nearest, reports[i].point) + limits.margin + limits.bridge_margin
+        and (reports[i].street_key == "" or reports[i].street_key != other.stretch.street_key)
+    }
+  }
+
+  claim route(segments, reports, limits)[i].is_assigned_to(nearest.stretch.owner)
+}
