@@ -55,11 +55,6 @@ pub proof fn splitting_keeps_distance(line: Line, cut: Point, point: Point) {
     == min(Line { ..line, end: cut }.distance(point), Line { ..line, start: cut }.distance(point))
 
   splitting_keeps_square(line, cut, point)
-  roots_keep_order(line.squared_distance(point), Line { ..line, end: cut }.squared_distance(point))
-  roots_keep_order(
-    line.squared_distance(point),
-    Line { ..line, start: cut }.squared_distance(point),
-  )
 }
 
 // A rectangle, with its edges included.

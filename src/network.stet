@@ -16,12 +16,7 @@ pub fn route(segments: [Segment], reports: [Report], limits: Limits) -> List<Ver
 
   blocks = group(segments)
   var outcomes = List<Verdict>()
-  for done, report in reports {
-    invariant outcomes.size == done
-    invariant every i in 0..done {
-      outcomes[i].follows_from(sight_all(segments, reports[i]), limits)
-    }
-
+  for report in reports {
     sightings = look_around(blocks, report, limits.horizon())
     verdict = verdicts.judge(sightings, limits)
     proof search_is_enough(segments, blocks, report, limits, sightings)

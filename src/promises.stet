@@ -67,8 +67,6 @@ pub proof fn close_calls_are_reviewed(
   claim route(segments, reports, limits)[i] is :review(_, _)
 
   view = sight_all(segments, reports[i])
-  prove view.has(sight(nearest, reports[i])) and view.has(sight(rival, reports[i]))
-  prove verdicts.is_nearest(view, sight(nearest, reports[i]))
   verdicts.rival_forces_review(view, limits, sight(nearest, reports[i]), sight(rival, reports[i]))
 }
 

@@ -91,7 +91,6 @@ pub fn judge(sightings: [Sighting], limits: Limits) -> Verdict {
   claim result.follows_from(sightings, limits)
 
   nearest = sightings.min_by(rank) else return :off_network
-  prove is_nearest(sightings, nearest)
   if nearest.gap > limits.reach { return :off_network }
 
   // A point has no height to tell a deck from the road below, and a phone's position is poor there.
@@ -113,16 +112,7 @@ pub fn judge(sightings: [Sighting], limits: Limits) -> Verdict {
 
   rivals = candidates.filter(each => each.stretch.owner != nearest.stretch.owner)
   prove margin == margin_at(sightings, limits, nearest.gap)
-  prove every each in sightings {
-    is_named_part(sightings, limits, margin, each)
-      == (each.is_named
-        and each.gap <= limits.reach
-        and named is some(best)
-        and each.gap <= best.gap + margin)
-  }
-
   prove rivals.is_empty() == is_unrivaled(sightings, limits, nearest)
-  proof any_nearest_decides(sightings, limits, nearest)
   if rivals.is_empty() { return :assigned(nearest) }
 
   :review(doubt(nearest, rivals, margin, is_at_bridge), one_for_each_road(candidates))

@@ -12,19 +12,9 @@ spec fn square(n: Int) -> Int { n * n }
 spec fn Line.along(self, point: Point) -> Int { dot(@start, @end, point) }
 spec fn Line.across(self, point: Point) -> Int { cross(@start, @end, point) }
 
-proof fn roots_keep_order(a: Int, b: Int) {
-  require 0 <= a <= b <= Int.max_value()
-  claim a.isqrt() <= b.isqrt()
-}
-
 proof fn equal_fractions(a: Int, b: Int, c: Int, d: Int) {
   require a >= 0, b > 0, c >= 0, d > 0, a * d == c * b
   claim a / b == c / d
-}
-
-proof fn quotients_keep_order(a: Int, b: Int, divisor: Int) {
-  require 0 <= a <= b, divisor > 0
-  claim a / divisor <= b / divisor
 }
 
 // Products can be worked out along and across any line.
@@ -42,7 +32,6 @@ proof fn perpendicular_is_shortest(line: Line, point: Point) {
   claim 0 <= square(line.across(point)) / line.along(line.end) <= dot(line.start, point, point)
 
   products_by_line(line, line.start, point, point)
-  prove square(line.across(point)) <= line.along(line.end) * dot(line.start, point, point)
 }
 
 proof fn square_of_part(line: Line, piece: Line, point: Point) {
@@ -99,17 +88,7 @@ proof fn scaled_cases(
       across * across / length
     }
 
-  if along <= 0 {
-    prove span == 0 or x <= 0
-    prove square(overshoot(x, 0, span)) == x * x
-  } else if along >= length {
-    prove span > 0 and x >= span
-    prove square(overshoot(x, 0, span)) == (x - span) * (x - span)
-  } else {
-    prove span > 0 and 0 < x < span
-    prove scale * (across * across * scale) == scale * (y * y * length)
-    equal_fractions(across * across, length, y * y, scale)
-  }
+  if 0 < along < length { equal_fractions(across * across, length, y * y, scale) }
 }
 
 proof fn splitting_keeps_square(line: Line, cut: Point, point: Point) {
@@ -122,17 +101,11 @@ proof fn splitting_keeps_square(line: Line, cut: Point, point: Point) {
 
   length = line.along(line.end)
   if length > 0 {
-    products_by_line(line, cut, line.start, line.end)
-    prove line.along(line.start) == 0
-      and line.across(line.start) == 0
-      and line.across(line.end) == 0
-    prove 0 <= line.along(cut) <= length
     square_of_part(line, line, point)
     square_of_part(line, Line { ..line, end: cut }, point)
     square_of_part(line, Line { ..line, start: cut }, point)
     nearer_range(line.along(point), line.across(point), line.along(cut), length)
   } else {
-    prove line.start == line.end
     prove cut == line.start
   }
 }
@@ -144,10 +117,6 @@ proof fn nearer_range(x: Int, y: Int, cut: Int, length: Int) {
     (square(y) + square(overshoot(x, 0, cut))) / length,
     (square(y) + square(overshoot(x, cut, length))) / length,
   )
-
-  whole = square(y) + square(overshoot(x, 0, length))
-  quotients_keep_order(whole, square(y) + square(overshoot(x, 0, cut)), length)
-  quotients_keep_order(whole, square(y) + square(overshoot(x, cut, length)), length)
 }
 
 // The foot of the perpendicular is between the line's ends, which are `near` and `far` along one
@@ -166,13 +135,9 @@ proof fn foot_is_between(
 
   claim across * across / length >= least * least
 
-  mul_monotonic(least, near, length - along)
-  mul_monotonic(least, far, along)
   prove across * sideways >= length * least
-  prove square(across * sideways) >= square(length * least)
+
   mul_monotonic(sideways * sideways, length, across * across)
-  prove length * (across * across) >= length * (length * least * least)
-  prove across * across >= length * least * least
 }
 
 proof fn square_exceeds_clearance(line: Line, point: Point, least: Int) {

@@ -1,15 +1,6 @@
 // Why a verdict doesn't depend on the order of the sightings, or on those that add nothing.
 part of verdicts
 
-proof fn any_nearest_decides(sightings: [Sighting], limits: Limits, nearest: Sighting) {
-  require sightings.has(nearest), is_nearest(sightings, nearest), nearest.gap <= limits.reach
-
-  claim every owner: Text {
-    belongs_to(sightings, limits, owner)
-      == (owner == nearest.stretch.owner and is_unrivaled(sightings, limits, nearest))
-  }
-}
-
 // Whether `twin` says all that `sighting` does: it's the same kind of road, and is no farther.
 pub spec fn stands_in_for(twin: Sighting, sighting: Sighting) -> Bool {
   twin.gap <= sighting.gap
@@ -26,24 +17,6 @@ pub spec fn covers(twins: [Sighting], sightings: [Sighting], limits: Limits) -> 
   }
 }
 
-proof fn same_margin(a: [Sighting], b: [Sighting], limits: Limits, least: Int) {
-  require covers(a, b, limits), covers(b, a, limits), least <= limits.reach
-  claim margin_at(a, limits, least) == margin_at(b, limits, least)
-}
-
-proof fn named_part_carries_over(
-  a: [Sighting],
-  b: [Sighting],
-  limits: Limits,
-  margin: Int,
-  twin: Sighting,
-  sighting: Sighting,
-) {
-  require covers(b, a, limits), margin >= 0, stands_in_for(twin, sighting)
-  require is_named_part(b, limits, margin, sighting)
-  claim is_named_part(a, limits, margin, twin)
-}
-
 proof fn no_new_rival(
   a: [Sighting],
   b: [Sighting],
@@ -58,13 +31,6 @@ proof fn no_new_rival(
 
   claim other.gap > nearest.gap + margin_at(a, limits, nearest.gap)
   claim not is_named_part(b, limits, margin_at(a, limits, nearest.gap), other)
-
-  margin = margin_at(a, limits, nearest.gap)
-  if a.first_where(each => stands_in_for(each, other)) is some(twin) {
-    if is_named_part(b, limits, margin, other) {
-      named_part_carries_over(a, b, limits, margin, twin, other)
-    }
-  }
 }
 
 proof fn owner_carries_over(a: [Sighting], b: [Sighting], limits: Limits, owner: Text) {
@@ -80,8 +46,6 @@ proof fn owner_carries_over(a: [Sighting], b: [Sighting], limits: Limits, owner:
     prove any twin in b { stands_in_for(twin, nearest) }
     if b.first_where(each => stands_in_for(each, nearest)) is some(twin) {
       prove every other in b { nearest.gap <= other.gap }
-      prove twin.gap == nearest.gap
-      same_margin(a, b, limits, nearest.gap)
       margin = margin_at(a, limits, nearest.gap)
       prove every other in b {
         if other.stretch.owner != owner {
@@ -90,8 +54,6 @@ proof fn owner_carries_over(a: [Sighting], b: [Sighting], limits: Limits, owner:
       } by {
         no_new_rival(a, b, limits, nearest, other)
       }
-
-      prove is_unrivaled(b, limits, twin)
     }
   }
 }
@@ -100,8 +62,8 @@ pub proof fn same_verdict(a: [Sighting], b: [Sighting], limits: Limits, verdict:
   require covers(a, b, limits), covers(b, a, limits), verdict.follows_from(a, limits)
   claim verdict.follows_from(b, limits)
 
-  prove is_out_of_reach(a, limits) == is_out_of_reach(b, limits)
   prove every owner: Text { belongs_to(a, limits, owner) == belongs_to(b, limits, owner) } by {
+    // The lists cover each other, so the same argument works in both directions.
     owner_carries_over(a, b, limits, owner)
     owner_carries_over(b, a, limits, owner)
   }
@@ -121,6 +83,5 @@ pub proof fn rival_forces_review(
     if verdict.follows_from(sightings, limits) { verdict is :review(_, _) }
   } by {
     if verdict is :assigned(chosen) { prove verdict.is_assigned_to(chosen.stretch.owner) }
-    any_nearest_decides(sightings, limits, nearest)
   }
 }
