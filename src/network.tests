@@ -109,3 +109,27 @@ test "splitting every road changes no verdict" (seed: u32) {
   filed = any_reports(edit rng, 20, 10_000)
   expect route(pieces, filed, limits) == route(segments, filed, limits)
 }
+
+// The proof covers a cut that's exactly on the line. On a slanting road, most cuts are rounded to
+// a point that's just beside it.
+test "a rounded split never moves a report from one owner to another" (seed: u32) {
+  var rng = random.new(seed), pieces = List<Segment>()
+  segments = List.filled_by(6, i => any_segment(edit rng, i, 8000))
+  for Segment { stretch, line } in segments {
+    share = rng.between(0, 997)
+    cut = at(
+      line.start.x + (line.end.x - line.start.x) * share / 997,
+      line.start.y + (line.end.y - line.start.y) * share / 997,
+    )
+    pieces.push(Segment { stretch, line: Line { ..line, end: cut } })
+    pieces.push(Segment { stretch, line: Line { ..line, start: cut } })
+  }
+
+  filed = any_reports(edit rng, 20, 10_000)
+  after = route(pieces, filed, limits)
+  for i, before in route(segments, filed, limits) {
+    if before is :assigned(was) and after[i] is :assigned(now) {
+      expect now.stretch.owner == was.stretch.owner
+    }
+  }
+}
