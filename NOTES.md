@@ -14,3 +14,17 @@
 4. A crew is only sent a report if it maintains the nearest road, and that road is within reach.
 5. A report that's plainly on one owner's road goes to that owner.
 6. A report is listed as sent to the wrong crew exactly when it's assigned to one owner and the old lookup chose another.
+
+## Other rules
+- One bad row refuses its whole file, with the line number, and nothing is assigned. That includes a repeated report id, a stretch that doesn't start where its road's last one ended, and a roads file with no roads.
+- Columns may be in any order and case, and extra ones are ignored. `bridge` is yes, no or blank.
+- Positions and widths are rounded to a centimeter, and may be up to 10,000 km. Distances are rounded down.
+- Owners and ids are compared exactly, apart from spaces around them, so "City" and "city" are two owners.
+- Street names ignore case, periods and extra spaces, and a last word of St, Rd, Ave, Av, Ln, Dr, Blvd or Hwy is spelled out. A name that matches no road within reach is ignored.
+- A report is beside a bridge if any bridge, whoever owns it, is at most both margins farther than the nearest road.
+- A rival road counts even if it's just out of reach, as long as the nearest road isn't.
+- A named street's closest part includes whatever of it is within the margin of its closest point, and within reach.
+- Among one owner's equally near roads, the named one is shown, and then the one whose id sorts first.
+- The old lookup's midpoint is halfway along the bent centerline. It ignores street names and always picks a road. Ties go to the earlier road, and to the earlier stretch.
+- Another road of the right owner counts as the right crew. A report that's set aside or off the network isn't counted as a wrong crew, whoever was sent.
+- `assign` puts a ' before a cell that a spreadsheet would run as a formula.
