@@ -106,6 +106,45 @@ test "the limits are options" with scenarios {
   })
 }
 
+// Each report is right at one of the limits, or a centimeter past it.
+test "by default the reach is 25 m, the margin 3 m and the bridge margin 5 m" with scenarios {
+  with_tool(() => {
+    write_file(
+      "roads",
+      """
+        road,street,owner,width,bridge,centerline
+        A,,City,0,,"LINESTRING (0 0, 1000 0)"
+        B,,County,0,,"LINESTRING (200 0, 300 0)"
+        C,,State,0,yes,"LINESTRING (500 0, 600 0)"
+        """,
+    )
+    write_file(
+      "reports",
+      """
+        report,x,y,street
+        reach,50,25,
+        past reach,50,25.01,
+        margin,197,0,
+        past margin,196.99,0,
+        bridge,492,0,
+        past bridge,491.99,0,
+        """,
+    )
+    expect run_command("assign roads reports") == CommandResult {
+      stdout: """
+        report,status,owner,road,street,meters,reason,candidates
+        reach,assigned,City,A,,25.00,,
+        past reach,off-network,,,,,,
+        margin,review,,,,,close to two owners' roads,"City (A, 0.00 m) or County (B, 3.00 m)"
+        past margin,assigned,City,A,,0.00,,
+        bridge,review,,,,,at a bridge,"City (A, 0.00 m) or State (C, 8.00 m)"
+        past bridge,assigned,City,A,,0.00,,
+
+        """,
+    }
+  })
+}
+
 test "a bad file is named, and nothing is assigned" with scenarios {
   with_tool(() => {
     write_file("twice", "{reports_file}\n2,0,0,")
