@@ -27,3 +27,19 @@ expect key("St. Ann's St") == "st ann's street"
 expect key("Émile Ave") == key("émile avenue")
 expect key("Oak St") != key("Oak Ave")
 expect key(each("", " ", ".")) == ""
+
+test "each abbreviation is spelled out, but only as the last word" {
+  (short, long) = each(
+    ("St", "street"),
+    ("Rd", "road"),
+    ("Ave", "avenue"),
+    ("Av", "avenue"),
+    ("Ln", "lane"),
+    ("Dr", "drive"),
+    ("Blvd", "boulevard"),
+    ("Hwy", "highway"),
+  )
+
+  expect key("Old Oak {short}{each("", ".")}") == "old oak {long}"
+  expect key("{short} Oak") == "{short.lower_ascii()} oak"
+}
