@@ -22,6 +22,10 @@ map_point road_midpoint(const map_point *line, size_t count, size_t *segment) {
   double length = segment_length(line, at);
   double share = length > 0 ? left / length : 0;
   map_point start = line[at], end = line[at + 1];
+
+  /* Rounding can leave the midpoint a hair past the joint that it's really on. This only changes
+     which segment is named, and not the point, so the choice of road is what it always was. */
+  while (at > 0 && left <= total * 1e-12) left += segment_length(line, --at);
   *segment = at;
   return (map_point){start.x + share * (end.x - start.x), start.y + share * (end.y - start.y)};
 }

@@ -8,6 +8,15 @@ import ./verdicts { Verdict }
 
 // Returns, for each report, the stretch at the midpoint of the road that the old lookup picks.
 pub fn old_choices(map: Roads, filed: [Report]) -> List<Stretch> {
+  // The lookup is asked about these roads and reports, and its answers are used as they came.
+  claim any Midpoints.look_up(lines, points) returned picks {
+    lines.size == map.size
+      and (every i, road in map { lines[i] == road.centerline() })
+      and points == filed.map(report => report.point)
+      and result.size == picks.size
+      and every i, pick in picks { result[i] == map[pick.road].segments[pick.segment].stretch }
+  }
+
   picks = Midpoints.look_up(map.map(road => road.centerline()), filed.map(report => report.point))
   picks.map(pick => map[pick.road].segments[pick.segment].stretch)
 }
@@ -23,6 +32,7 @@ pub fn Case.finding(self) -> Finding {
   claim (result == :wrong_crew)
     == (@verdict is :assigned(_) and not @verdict.is_assigned_to(@sent.owner))
   claim (result == :right_crew) == @verdict.is_assigned_to(@sent.owner)
+  claim (result == :set_aside) == (@verdict is :review(_, _))
 
   match @verdict {
     :assigned(nearest) => if nearest.stretch.owner == @sent.owner {
@@ -37,6 +47,11 @@ pub fn Case.finding(self) -> Finding {
 
 pub fn cases(filed: [Report], sent: [Stretch], outcomes: [Verdict]) -> List<Case> {
   require sent.size == filed.size, outcomes.size == filed.size
+
+  claim result.size == filed.size
+  claim every i, case in result {
+    case.report == filed[i].id and case.sent == sent[i] and case.verdict == outcomes[i]
+  }
 
   List.filled_by(filed.size, i => Case { report: filed[i].id, sent: sent[i], verdict: outcomes[i] })
 }

@@ -31,6 +31,10 @@ pub data Road { segments: List<Segment> } where segments.size > 0
 pub type Roads = List<Road> where it.size > 0
 
 pub fn Road.centerline(self) -> Centerline {
+  // The old lookup names a segment by its position, so no point may be dropped or added.
+  claim result.size == @segments.size + 1 and result[0] == @segments[0].line.start
+  claim every i, segment in @segments { result[i + 1] == segment.line.end }
+
   [@segments[0].line.start] + @segments.map(segment => segment.line.end)
 }
 
