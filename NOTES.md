@@ -24,7 +24,7 @@
 - A report is beside a bridge if any bridge, whoever owns it, is at most both margins farther than the nearest road.
 - A rival road counts even if it's just out of reach, as long as the nearest road isn't.
 - A named street's closest part includes whatever of it is within the margin of its closest point, and within reach.
-- Among one owner's equally near roads, the named one is shown, and then the one whose id sorts first.
+- Among equally near roads, the named one is shown first, and then they go by id, owner and street.
 - The old lookup's midpoint is halfway along the bent centerline. It ignores street names and always picks a road. Ties go to the earlier road, and to the earlier stretch.
 - Another road of the right owner counts as the right crew. A report that's set aside or off the network isn't counted as a wrong crew, whoever was sent.
 - `assign` puts a ' before a cell that a spreadsheet would run as a formula.

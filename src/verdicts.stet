@@ -118,9 +118,11 @@ pub fn judge(sightings: [Sighting], limits: Limits) -> Verdict {
   :review(doubt(nearest, rivals, margin, is_at_bridge), one_for_each_road(candidates))
 }
 
-// Nearest first. The rest only decides which of several equally near roads is shown.
-fn rank(sighting: Sighting) -> (Int, Bool, Str) {
-  (sighting.gap, not sighting.is_named, sighting.stretch.road)
+// Nearest first. The rest only decides which of several equally near roads is shown. It covers all
+// that's printed, since a tie would be left to the order of the search, which a split can change.
+fn rank(sighting: Sighting) -> (Int, Bool, Str, Str, Str) {
+  stretch = sighting.stretch
+  (sighting.gap, not sighting.is_named, stretch.road, stretch.owner, stretch.street)
 }
 
 fn doubt(nearest: Sighting, rivals: [Sighting], margin: Int, is_at_bridge: Bool) -> Doubt {

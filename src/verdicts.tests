@@ -49,6 +49,12 @@ test "a road that changes owner is listed once for each" {
     == "handover A A"
 }
 
+test "the order of the search doesn't change what a reviewer is shown" {
+  (city, county, side) = (seen("A", "City", 0), seen("A", "County", 0), seen("B", "City", 90))
+  expect judge(each([city, county, side], [side, county, city]), limits)
+    == :review(:handover, [city, county, side])
+}
+
 test "the margin is wider beside a bridge, on the deck or under it" {
   is_on_deck = each(true, false)
   nearest = seen("A", "City", 0, is_bridge: is_on_deck)
