@@ -2,6 +2,7 @@
 
 ## Open questions
 - **May a street name settle a close call?** SPEC.md says that such a report *always* goes to review, so it doesn't. The reviewer is shown which road the report named.
+- **May a rounded split move a report into or out of review?** Positions are whole centimeters, so a split between two of them bends a slanting road slightly. A report within 4 cm of a limit may then cross it. We take rule 1 to mean that such a split never moves a report from one owner to another, and so a `--margin` below 2 cm counts as 2 cm.
 - **What should a bridge change?** A map point has no height, so a report on a deck above another owner's road goes to review. A phone's position is also poor there, so "nearly as close" is wider beside a bridge.
 - **How near is "nearly as close", and how far is "off the network"?** SPEC.md gives no numbers. They are options, and the defaults are guesses that the city should check.
 - **What if a report is equally far from two owners' roads, and out of reach of both?** It's off the network, and isn't reviewed.

@@ -25,7 +25,7 @@ data Inputs {
   roads: cli.File,
   reports: cli.File,
   reach: Distance = 25,         // a report farther than this from any pavement is off the network
-  margin: Distance = 3,         // review if another owner's road is at most this much farther
+  margin: Distance = 3,         // review if another owner's road is at most this (or 2 cm) farther
   bridge_margin: Distance = 5,  // add this to the margin beside a bridge
 }
 
@@ -61,7 +61,7 @@ fn load<T: Owned>(file: cli.File, parse: fn(Str) -> T fails BadInput) -> T {
 fn Inputs.route(self, map: Roads, filed: [Report]) -> List<Verdict> {
   limits = Limits {
     reach: @reach.units,
-    margin: @margin.units,
+    margin: max(@margin.units, verdicts.least_margin),
     bridge_margin: @bridge_margin.units,
   }
 

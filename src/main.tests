@@ -145,6 +145,14 @@ test "by default the reach is 25 m, the margin 3 m and the bridge margin 5 m" wi
   })
 }
 
+test "a margin of less than 2 cm counts as 2 cm" with scenarios {
+  with_tool(() => {
+    write_file("reports", "report,x,y,street\n1,100,4.02,\n2,100,4.03,")
+    output = run_command("assign roads reports --margin {each("0", "0.01", "0.02")}").stdout
+    expect output.contains("\n1,review,") and output.contains("\n2,assigned,Parks,")
+  })
+}
+
 test "a bad file is named, and nothing is assigned" with scenarios {
   with_tool(() => {
     write_file("twice", "{reports_file}\n2,0,0,")

@@ -4,7 +4,7 @@ import random
 import server/scenarios { run_command }
 import ./geometry { at }
 import ./main
-import ./sketches { RoadRow }
+import ./sketches { ReportRow, RoadRow }
 
 type Split = extra_point | extra_row | new_road_id
 
@@ -61,4 +61,50 @@ test "a split in the roads file changes no report's owner" (seed: u32, how: Spli
       expect after == before
     }
   })
+}
+
+// Two owners' roads that run side by side, 4 m apart, with points at these thousandths of the way
+// along. The points are exactly on the roads, but most are between two centimeters.
+fn parallel_roads(run: Int, rise: Int, thousandths: [Int]) -> Text {
+  var text = "road,street,owner,width,bridge,centerline\n"
+  for (owner, north) in [("City", 0), ("County", 400)] {
+    points = thousandths.map(share => "{run * share}e-5 {north * 1000 + rise * share}e-5")
+    text.add("{owner},,{owner},0,,\"LINESTRING ({points.join(", ")})\"\n")
+  }
+
+  text
+}
+
+// The reports are within centimeters of halfway between the roads, where rounding could tip them.
+fn check_rounded_split(run: Int, rise: Int, cuts: [Int], margin: Str) {
+  var places = List<ReportRow>()
+  for step in 1..40 {
+    for north in 196..=204 {
+      point = at(run * step / 40, rise * step / 40 + north)
+      places.push(ReportRow { id: "P{places.size}", point, street: "" })
+    }
+  }
+
+  reports_file = sketches.reports_csv(places)
+  before = assign(parallel_roads(run, rise, [0, 1000]), reports_file, margin)
+  after = assign(parallel_roads(run, rise, [0] + cuts.sorted() + [1000]), reports_file, margin)
+  for i, was in before {
+    if was[1] == "assigned" and after[i][1] == "assigned" { expect after[i][2] == was[2] }
+  }
+
+  // Sending them all to review would pass the loop above.
+  expect ["City", "County"].all(owner => after.any(cells => cells[2] == owner))
+}
+
+test "rounding a split never moves a report between owners, however small the margin" (seed: u32)
+    with scenarios {
+  var rng = random.new(seed)
+  (run, rise) = (rng.between(5000, 20_000), rng.between(-2000, 2000))
+  cuts = List.filled_by(rng.between(1, 4), _ => rng.between(1, 999))
+  margin = ["0", "0.01", "0.02"][rng.below(3)]
+  scenarios.run(main.main, autostart: false, () => check_rounded_split(run, rise, cuts, margin))
+}
+
+test "a split that once moved reports to the other owner, with a margin of 0" with scenarios {
+  scenarios.run(main.main, autostart: false, () => check_rounded_split(10_000, 110, [504], "0"))
 }

@@ -4,9 +4,15 @@ part proofs/verdicts
 import ./meters { Length }
 import ./roads { Stretch }
 
+// A split that's rounded to a centimeter can change a road's distance by this much. With a smaller
+// margin, it could move a report from one owner to another.
+pub const least_margin = 2
+
+pub type Margin = Length where it >= least_margin
+
 pub data Limits {
   reach: Length,  // A report that's farther than this from every road is off the network.
-  margin: Length,  // A road that's at most this much farther than the nearest is nearly as close.
+  margin: Margin,  // A road that's at most this much farther than the nearest is nearly as close.
   bridge_margin: Length,  // This is added to the margin beside a bridge.
 }
 
