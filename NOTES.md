@@ -15,6 +15,7 @@
 4. A crew is only sent a report if it maintains the nearest road, and that road is within reach.
 5. A report that's plainly on one owner's road goes to that owner.
 6. A report is listed as sent to the wrong crew exactly when it's assigned to one owner and the old lookup chose another.
+7. An assigned report is shown with the nearest road and its distance. A reviewer is shown every road that's nearly as close, and its owner.
 
 ## Other rules
 - One bad row refuses its whole file, with the line number, and nothing is assigned. That includes a repeated report id, a stretch that doesn't start where its road's last one ended, and a roads file with no roads.
@@ -25,6 +26,7 @@
 - A report is beside a bridge if any bridge, whoever owns it, is at most both margins farther than the nearest road.
 - A rival road counts even if it's just out of reach, as long as the nearest road isn't.
 - A named street's closest part includes whatever of it is within the margin of its closest point, and within reach.
+- A review lists each owner's part of a road once, nearest first, or twice if only some of it has the named street's name. Its reason is "names another owner's street" if no other owner is nearly as close, or else "at a bridge" beside one, or else "the road changes owner" if those owners are all on the nearest road.
 - Among equally near roads, the named one is shown first, and then they go by id, owner and street.
 - The old lookup's midpoint is halfway along the bent centerline. It ignores street names and always picks a road. Ties go to the earlier road, and to the earlier stretch.
 - Another road of the right owner counts as the right crew. A report that's set aside or off the network isn't counted as a wrong crew, whoever was sent.

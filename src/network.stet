@@ -13,6 +13,7 @@ pub fn route(segments: [Segment], reports: [Report], limits: Limits) -> List<Ver
 
   // The verdicts are those of measuring to every segment, so the search never misses a road.
   claim every i, report in reports { result[i].follows_from(sight_all(segments, report), limits) }
+  claim every i, report in reports { result[i].describes(sight_all(segments, report), limits) }
 
   blocks = group(segments)
   var outcomes = List<Verdict>()
@@ -21,6 +22,7 @@ pub fn route(segments: [Segment], reports: [Report], limits: Limits) -> List<Ver
     verdict = verdicts.judge(sightings, limits)
     proof search_is_enough(segments, blocks, report, limits, sightings)
     proof verdicts.same_verdict(sightings, sight_all(segments, report), limits, verdict)
+    proof verdicts.same_description(sightings, sight_all(segments, report), limits, verdict)
     outcomes.push(verdict)
   }
 

@@ -119,3 +119,47 @@ pub proof fn plain_cases_are_assigned(
 
   claim route(segments, reports, limits)[i].is_assigned_to(nearest.stretch.owner)
 }
+
+// Rule 7. An assigned report is shown with the nearest road, and its distance from that road.
+pub proof fn the_nearest_road_is_shown(
+  segments: [Segment],
+  reports: [Report],
+  limits: Limits,
+  i: Size,
+) {
+  require i < reports.size
+
+  claim if route(segments, reports, limits)[i] is :assigned(shown) {
+    any each in segments {
+      is_nearest(segments, each, reports[i].point)
+        and shown.stretch == each.stretch
+        and shown.gap == gap(each, reports[i].point)
+    }
+  }
+}
+
+// Rule 7. `close` is any road that's nearly as close as the nearest, or is the nearest.
+pub proof fn no_close_road_is_hidden_from_review(
+  segments: [Segment],
+  nearest: Segment,
+  close: Segment,
+  reports: [Report],
+  limits: Limits,
+  i: Size,
+) {
+  require i < reports.size, is_nearest(segments, nearest, reports[i].point), segments.has(close)
+  require gap(close, reports[i].point) - gap(nearest, reports[i].point)
+    <= limits.margin
+      + if nearest.stretch.is_bridge or close.stretch.is_bridge { limits.bridge_margin } else { 0 }
+
+  claim if route(segments, reports, limits)[i] is :review(_, listed) {
+    any shown in listed {
+      shown.stretch.owner == close.stretch.owner
+        and shown.stretch.road == close.stretch.road
+        and shown.gap <= gap(close, reports[i].point)
+    }
+  }
+
+  view = sight_all(segments, reports[i])
+  verdicts.close_road_is_listed(view, limits, sight(nearest, reports[i]), sight(close, reports[i]))
+}

@@ -45,14 +45,16 @@ pub spec fn is_out_of_reach(sightings: [Sighting], limits: Limits) -> Bool {
   every each in sightings { each.gap > limits.reach }
 }
 
+// Whether a report whose nearest road is `least` away is beside a bridge.
+pub spec fn is_beside_bridge(sightings: [Sighting], limits: Limits, least: Int) -> Bool {
+  any each in sightings {
+    each.stretch.is_bridge and each.gap <= least + limits.margin + limits.bridge_margin
+  }
+}
+
 // The margin that applies when the nearest road is `least` away.
 pub spec fn margin_at(sightings: [Sighting], limits: Limits, least: Int) -> Int {
-  wide = limits.margin + limits.bridge_margin
-  if any each in sightings { each.stretch.is_bridge and each.gap <= least + wide } {
-    wide
-  } else {
-    limits.margin
-  }
+  limits.margin + if is_beside_bridge(sightings, limits, least) { limits.bridge_margin } else { 0 }
 }
 
 // Whether this is on the street that the report named, at or near its closest part.
@@ -93,8 +95,85 @@ pub spec fn Verdict.follows_from(self, sightings: [Sighting], limits: Limits) ->
   }
 }
 
+// Whether a reviewer should be shown this, when the nearest road is `least` away.
+pub spec fn is_candidate(
+  sightings: [Sighting],
+  limits: Limits,
+  least: Int,
+  sighting: Sighting,
+) -> Bool {
+  margin = margin_at(sightings, limits, least)
+  sighting.gap <= least + margin or is_named_part(sightings, limits, margin, sighting)
+}
+
+// Whether `listed` has the same owner's part of the same road, at least as near as `sighting`.
+pub spec fn lists(listed: [Sighting], sighting: Sighting) -> Bool {
+  any shown in listed {
+    shown.stretch.road == sighting.stretch.road
+      and shown.stretch.owner == sighting.stretch.owner
+      and shown.is_named == sighting.is_named
+      and shown.gap <= sighting.gap
+  }
+}
+
+// Whether `other` is another owner's road, and is nearly as close as `nearest`.
+pub spec fn is_close_rival(
+  sightings: [Sighting],
+  limits: Limits,
+  nearest: Sighting,
+  other: Sighting,
+) -> Bool {
+  other.stretch.owner != nearest.stretch.owner
+    and other.gap <= nearest.gap + margin_at(sightings, limits, nearest.gap)
+}
+
+// The reason to give for a review. It's a handover only if no other road is in the running.
+pub spec fn reason_for(sightings: [Sighting], limits: Limits, nearest: Sighting) -> Doubt {
+  if not (any other in sightings { is_close_rival(sightings, limits, nearest, other) }) {
+    :other_street
+  } else if is_beside_bridge(sightings, limits, nearest.gap) {
+    :bridge
+  } else if any other in sightings {
+    is_close_rival(sightings, limits, nearest, other) and other.stretch.road != nearest.stretch.road
+  } {
+    :close_roads
+  } else {
+    :handover
+  }
+}
+
+// Whether a review gives the right reason, and lists all of the candidates and nothing else.
+pub spec fn is_fair_review(
+  why: Doubt,
+  listed: [Sighting],
+  sightings: [Sighting],
+  limits: Limits,
+  nearest: Sighting,
+) -> Bool {
+  is_nearest(sightings, nearest)
+    and why == reason_for(sightings, limits, nearest)
+    and (every each in listed {
+      sightings.has(each) and is_candidate(sightings, limits, nearest.gap, each)
+    })
+    and every each in sightings {
+      if is_candidate(sightings, limits, nearest.gap, each) { lists(listed, each) }
+    }
+}
+
+// The rule for what's shown with a verdict.
+pub spec fn Verdict.describes(self, sightings: [Sighting], limits: Limits) -> Bool {
+  match self {
+    :assigned(nearest) => sightings.has(nearest) and is_nearest(sightings, nearest)
+    :review(why, listed) => any nearest in sightings {
+      is_fair_review(why, listed, sightings, limits, nearest)
+    }
+    :off_network => true
+  }
+}
+
 pub fn judge(sightings: [Sighting], limits: Limits) -> Verdict {
   claim result.follows_from(sightings, limits)
+  claim result.describes(sightings, limits)
 
   nearest = sightings.min_by(rank) else return :off_network
   if nearest.gap > limits.reach { return :off_network }
@@ -121,7 +200,16 @@ pub fn judge(sightings: [Sighting], limits: Limits) -> Verdict {
   prove rivals.is_empty() == is_unrivaled(sightings, limits, nearest)
   if rivals.is_empty() { return :assigned(nearest) }
 
-  :review(doubt(nearest, rivals, margin, is_at_bridge), one_for_each_road(candidates))
+  why = doubt(nearest, rivals, margin, is_at_bridge)
+  prove is_at_bridge == is_beside_bridge(sightings, limits, nearest.gap)
+  prove why == reason_for(sightings, limits, nearest)
+  prove every each in sightings {
+    candidates.has(each) == is_candidate(sightings, limits, nearest.gap, each)
+  }
+
+  listed = one_for_each_road(candidates)
+  prove is_fair_review(why, listed, sightings, limits, nearest)
+  :review(why, listed)
 }
 
 // Nearest first. The rest only decides which of several equally near roads is shown. It covers all
@@ -144,7 +232,26 @@ fn doubt(nearest: Sighting, rivals: [Sighting], margin: Int, is_at_bridge: Bool)
 
 // Keeps the nearest sighting of each owner's part of each road, so that bends don't repeat it.
 fn one_for_each_road(take sightings: List<Sighting>) -> List<Sighting> {
+  claim every each in result { (old sightings).has(each) }
+  claim every each in old sightings { lists(result, each) }
+
   sightings.sort_by(rank)
-  var seen = Set<(Text, Text, Bool)>()
-  sightings.filter(each => seen.add((each.stretch.road, each.stretch.owner, each.is_named)))
+  prove every i in 0..sightings.size {
+    every j in 0..i { sightings[j].gap <= sightings[i].gap }
+  }
+
+  var listed = List<Sighting>(), seen = Set<(Text, Text, Bool)>()
+  for done, each in sightings {
+    invariant every shown in listed { sightings[..done].has(shown) }
+    invariant every earlier in sightings[..done] { lists(listed, earlier) }
+    invariant every key in seen {
+      any shown in listed { shown.road_key() == key }
+    }
+
+    if seen.add(each.road_key()) { listed.push(each) }
+  }
+
+  listed
 }
+
+fn Sighting.road_key(self) -> (Text, Text, Bool) { (@stretch.road, @stretch.owner, @is_named) }

@@ -49,6 +49,12 @@ test "a road that changes owner is listed once for each" {
     == "handover A A"
 }
 
+test "it's only a handover if no other road of another owner is nearly as close" {
+  parts = [seen("A", "City", 0), seen("A", "County", 90)]
+  expect outcome(parts + [seen("B", "Parks", 300)]) == "close_roads A A B"
+  expect outcome(parts + [seen("B", "Parks", 301, is_named: true)]) == "handover A A B"
+}
+
 test "the order of the search doesn't change what a reviewer is shown" {
   (city, county, side) = (seen("A", "City", 0), seen("A", "County", 0), seen("B", "City", 90))
   expect judge(each([city, county, side], [side, county, city]), limits)

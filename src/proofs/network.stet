@@ -21,6 +21,7 @@ proof fn search_is_enough(
 
   claim verdicts.covers(sightings, sight_all(segments, report), limits)
   claim verdicts.covers(sight_all(segments, report), sightings, limits)
+  claim verdicts.is_near_part_of(sightings, sight_all(segments, report), limits)
 }
 
 proof fn split_is_covered(

@@ -85,3 +85,58 @@ pub proof fn rival_forces_review(
     if verdict is :assigned(chosen) { prove verdict.is_assigned_to(chosen.stretch.owner) }
   }
 }
+
+// Whether `near` is `all` without some of the sightings that are beyond the horizon.
+pub spec fn is_near_part_of(near: [Sighting], all: [Sighting], limits: Limits) -> Bool {
+  (every each in near { all.has(each) }) and every each in all {
+    if each.gap <= limits.horizon() { near.has(each) }
+  }
+}
+
+proof fn same_review(
+  why: Doubt,
+  listed: [Sighting],
+  near: [Sighting],
+  all: [Sighting],
+  limits: Limits,
+  nearest: Sighting,
+) {
+  require is_near_part_of(near, all, limits), nearest.gap <= limits.reach
+  require is_fair_review(why, listed, near, limits, nearest)
+  claim is_fair_review(why, listed, all, limits, nearest)
+
+  prove is_beside_bridge(near, limits, nearest.gap) == is_beside_bridge(all, limits, nearest.gap)
+  prove every each in all {
+    is_candidate(all, limits, nearest.gap, each) == is_candidate(near, limits, nearest.gap, each)
+  }
+
+  prove reason_for(near, limits, nearest) == reason_for(all, limits, nearest)
+}
+
+pub proof fn same_description(near: [Sighting], all: [Sighting], limits: Limits, verdict: Verdict) {
+  require is_near_part_of(near, all, limits)
+  require verdict.follows_from(near, limits), verdict.describes(near, limits)
+  claim verdict.describes(all, limits)
+
+  if verdict is :review(why, listed)
+      and near.first_where(each => is_fair_review(why, listed, near, limits, each))
+        is some(nearest) {
+    same_review(why, listed, near, all, limits, nearest)
+  }
+}
+
+pub proof fn close_road_is_listed(
+  sightings: [Sighting],
+  limits: Limits,
+  nearest: Sighting,
+  close: Sighting,
+) {
+  require sightings.has(nearest), is_nearest(sightings, nearest), sightings.has(close)
+  require close.gap <= nearest.gap + margin_at(sightings, limits, nearest.gap)
+
+  claim every verdict: Verdict {
+    if verdict.describes(sightings, limits) and verdict is :review(_, listed) {
+      lists(listed, close)
+    }
+  }
+}
