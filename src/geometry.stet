@@ -1,6 +1,6 @@
 // Points and straight lines on a flat map, in whole centimeters. There are no floats here, since
 // their rounding would make a distance depend on where a road happens to be split.
-part proofs/geometry
+part proofs/geometry, proofs/true_distance
 
 // Up to 10,000 km from the origin, which covers a UTM zone from the equator to the pole.
 pub type Coordinate = Int where -1_000_000_000 <= it <= 1_000_000_000
@@ -40,6 +40,34 @@ pub fn Line.distance(self, point: Point) -> Int {
   claim never panics
 
   @squared_distance(point).isqrt()
+}
+
+// Whether the place that's `n / d` of the way along is less than `radius` from the point. This is
+// just Pythagoras, with both sides multiplied by d * d, and shares nothing with `distance`.
+pub spec fn Line.comes_within(self, n: Int, d: Int, point: Point, radius: Int) -> Bool {
+  is_shorter(
+    d * (@start.x - point.x) + n * (@end.x - @start.x),
+    d * (@start.y - point.y) + n * (@end.y - @start.y),
+    d * radius,
+  )
+}
+
+pub spec fn is_shorter(x: Int, y: Int, length: Int) -> Bool { x * x + y * y < length * length }
+
+// `distance` is the true distance, rounded down: no place on the line is nearer than it says,
+pub proof fn no_place_is_nearer(line: Line, n: Int, d: Int, point: Point) {
+  require 0 <= n <= d, d > 0
+  claim not line.comes_within(n, d, point, line.distance(point))
+
+  square_is_least(line, n, d, point)
+}
+
+// and some place is less than a centimeter farther.
+pub proof fn some_place_is_as_near(line: Line, point: Point) {
+  claim 0 <= line.foot(point) <= line.scale() and line.scale() > 0
+  claim line.comes_within(line.foot(point), line.scale(), point, line.distance(point) + 1)
+
+  square_is_reached(line, point)
 }
 
 // Whether the point is exactly on the line.
