@@ -1,6 +1,6 @@
 // Points and straight lines on a flat map, in whole centimeters. There are no floats here, since
 // their rounding would make a distance depend on where a road happens to be split.
-part proofs/geometry, proofs/true_distance
+part proofs/geometry, proofs/true_distance, proofs/rounding
 
 // Up to 10,000 km from the origin, which covers a UTM zone from the equator to the pole.
 pub type Coordinate = Int where -1_000_000_000 <= it <= 1_000_000_000
@@ -83,6 +83,40 @@ pub proof fn splitting_keeps_distance(line: Line, cut: Point, point: Point) {
     == min(Line { ..line, end: cut }.distance(point), Line { ..line, start: cut }.distance(point))
 
   splitting_keeps_square(line, cut, point)
+}
+
+// Whether the path goes from one end of the line to the other, by points that are less than 2 cm
+// from it. Rounding a line's ends and a cut to a centimeter leaves them at most 1.42 cm out.
+pub spec fn Line.is_traced_by(self, path: [Point]) -> Bool {
+  path.size >= 2
+    and path[0] == @start
+    and path[path.size - 1] == @end
+    and every each in path { @distance(each) < 2 }
+}
+
+// The piece of a path that ends at its point `i`.
+pub spec fn piece_of(path: [Point], i: Int) -> Line {
+  require 1 <= i < path.size
+
+  Line { start: path[i - 1], end: path[i] }
+}
+
+// The nearest piece of such a path is as far away as the line, to within 2 cm.
+pub proof fn tracing_nearly_keeps_distance(line: Line, path: [Point], point: Point) {
+  require line.is_traced_by(path)
+
+  claim every i in 1..path.size {
+    piece_of(path, i).distance(point) >= line.distance(point) - 2
+  } by {
+    piece_is_not_much_nearer(line, piece_of(path, i), point)
+  }
+
+  claim any i in 1..path.size {
+    piece_of(path, i).distance(point) <= line.distance(point) + 2
+  }
+
+  i = piece_beside(line, path, point, path.size - 1)
+  piece_is_not_much_farther(line, piece_of(path, i), point)
 }
 
 // A rectangle, with its edges included.

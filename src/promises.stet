@@ -48,6 +48,53 @@ pub proof fn splitting_changes_no_owner(
   }
 }
 
+// Whether `piece` is the part of `whole` that ends at point `j` of the path, under any road id.
+spec fn is_piece(piece: Segment, whole: Segment, path: [Point], j: Int) -> Bool {
+  1 <= j < path.size
+    and piece.line == geometry.piece_of(path, j)
+    and piece.stretch == roads.Stretch { ..whole.stretch, road: piece.stretch.road }
+}
+
+// Whether `after` is `before` with each segment cut at the points of its path, which may have been
+// rounded. The path of a segment that isn't cut is just its two ends.
+spec fn is_cut_along(before: [Segment], paths: [List<Point>], after: [Segment]) -> Bool {
+  paths.size == before.size
+    and (every k, whole in before { whole.line.is_traced_by(paths[k]) })
+    and (every k, whole in before {
+      every j in 1..paths[k].size {
+        any piece in after { is_piece(piece, whole, paths[k], j) }
+      }
+    })
+    and every piece in after {
+      any k, whole in before {
+        any j in 1..paths[k].size { is_piece(piece, whole, paths[k], j) }
+      }
+    }
+}
+
+// Rule 1, for any number of splits that are rounded to a point beside the road.
+pub proof fn rounded_splits_move_no_report_between_owners(
+  before: [Segment],
+  paths: [List<Point>],
+  after: [Segment],
+  was: Text,
+  now: Text,
+  reports: [Report],
+  limits: Limits,
+  i: Size,
+) {
+  require i < reports.size, is_cut_along(before, paths, after)
+
+  claim if route(before, reports, limits)[i].is_assigned_to(was)
+      and route(after, reports, limits)[i].is_assigned_to(now) {
+    was == now
+  }
+
+  cuts_are_nearly_covered(before, paths, after, reports[i])
+  (old_view, new_view) = (sight_all(before, reports[i]), sight_all(after, reports[i]))
+  verdicts.margin_absorbs_rounding(old_view, new_view, limits, was, now)
+}
+
 // Rule 2. It holds whatever street the report names.
 pub proof fn close_calls_are_reviewed(
   segments: [Segment],

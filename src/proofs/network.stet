@@ -47,3 +47,54 @@ proof fn split_is_covered(
   prove sight_all(after, report).has(sight(first, report))
   prove sight_all(after, report).has(sight(second, report))
 }
+
+proof fn pieces_are_nearly_as_far(whole: Segment, path: [Point], after: [Segment], point: Point) {
+  require whole.line.is_traced_by(path)
+  require every j in 1..path.size {
+    any piece in after { is_piece(piece, whole, path, j) }
+  }
+
+  claim any piece in after {
+    piece.stretch.owner == whole.stretch.owner and gap(piece, point) <= gap(whole, point) + 2
+  }
+
+  claim every piece in after {
+    every j in 1..path.size {
+      if is_piece(piece, whole, path, j) { gap(whole, point) <= gap(piece, point) + 2 }
+    }
+  }
+
+  geometry.tracing_nearly_keeps_distance(whole.line, path, point)
+}
+
+proof fn cuts_are_nearly_covered(
+  before: [Segment],
+  paths: [List<Point>],
+  after: [Segment],
+  report: Report,
+) {
+  require is_cut_along(before, paths, after)
+
+  claim verdicts.nearly_covers(sight_all(before, report), sight_all(after, report))
+  claim verdicts.nearly_covers(sight_all(after, report), sight_all(before, report))
+
+  point = report.point
+  prove every k, whole in before {
+    (any piece in after {
+      piece.stretch.owner == whole.stretch.owner and gap(piece, point) <= gap(whole, point) + 2
+    })
+      and every piece in after {
+        every j in 1..paths[k].size {
+          if is_piece(piece, whole, paths[k], j) { gap(whole, point) <= gap(piece, point) + 2 }
+        }
+      }
+  } by {
+    pieces_are_nearly_as_far(whole, paths[k], after, point)
+  }
+
+  prove every piece in after {
+    any whole in before {
+      piece.stretch.owner == whole.stretch.owner and gap(whole, point) <= gap(piece, point) + 2
+    }
+  }
+}

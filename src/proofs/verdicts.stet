@@ -140,3 +140,23 @@ pub proof fn close_road_is_listed(
     }
   }
 }
+
+// Whether each sighting's owner has a road among `twins` that's at most 2 cm farther.
+pub spec fn nearly_covers(twins: [Sighting], sightings: [Sighting]) -> Bool {
+  every each in sightings {
+    any twin in twins {
+      twin.stretch.owner == each.stretch.owner and twin.gap <= each.gap + 2
+    }
+  }
+}
+
+pub proof fn margin_absorbs_rounding(
+  a: [Sighting],
+  b: [Sighting],
+  limits: Limits,
+  was: Text,
+  now: Text,
+) {
+  require nearly_covers(a, b), nearly_covers(b, a)
+  claim if belongs_to(a, limits, was) and belongs_to(b, limits, now) { was == now }
+}
