@@ -91,6 +91,8 @@ pub proof fn rounded_splits_move_no_report_between_owners(
   }
 
   cuts_are_nearly_covered(before, paths, after, reports[i])
+
+  // To swap owners, a lead of more than the margin would have to become one the other way.
   (old_view, new_view) = (sight_all(before, reports[i]), sight_all(after, reports[i]))
   verdicts.margin_absorbs_rounding(old_view, new_view, limits, was, now)
 }
@@ -206,7 +208,4 @@ pub proof fn no_close_road_is_hidden_from_review(
         and shown.gap <= gap(close, reports[i].point)
     }
   }
-
-  view = sight_all(segments, reports[i])
-  verdicts.close_road_is_listed(view, limits, sight(nearest, reports[i]), sight(close, reports[i]))
 }

@@ -203,9 +203,6 @@ pub fn judge(sightings: [Sighting], limits: Limits) -> Verdict {
   why = doubt(nearest, rivals, margin, is_at_bridge)
   prove is_at_bridge == is_beside_bridge(sightings, limits, nearest.gap)
   prove why == reason_for(sightings, limits, nearest)
-  prove every each in sightings {
-    candidates.has(each) == is_candidate(sightings, limits, nearest.gap, each)
-  }
 
   listed = one_for_each_road(candidates)
   prove is_fair_review(why, listed, sightings, limits, nearest)

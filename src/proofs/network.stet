@@ -91,10 +91,4 @@ proof fn cuts_are_nearly_covered(
   } by {
     pieces_are_nearly_as_far(whole, paths[k], after, point)
   }
-
-  prove every piece in after {
-    any whole in before {
-      piece.stretch.owner == whole.stretch.owner and gap(whole, point) <= gap(piece, point) + 2
-    }
-  }
 }

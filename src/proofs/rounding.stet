@@ -29,17 +29,6 @@ proof fn triangle(x: Int, y: Int, a: Int, u: Int, v: Int, b: Int) {
   product_is_bounded(x, y, a, u, v, b)
 }
 
-proof fn scaling(x: Int, y: Int, length: Int, k: Int) {
-  claim if k > 0 {
-    is_shorter(k * x, k * y, k * length) == is_shorter(x, y, length)
-  }
-
-  claim if is_shorter(x, y, length) { is_no_longer(k * x, k * y, k * length) }
-
-  mul_monotonic(min(x * x + y * y + 1, length * length), length * length, k * k)
-  mul_monotonic(min(x * x + y * y, length * length), x * x + y * y, k * k)
-}
-
 // The twin of the place that's `n / d` along the piece is `twin / (d * scale)` along the line.
 spec fn Line.twin(self, piece: Line, n: Int, d: Int) -> Int {
   (d - n) * @foot(piece.start) + n * @foot(piece.end)
@@ -66,8 +55,6 @@ proof fn blend_is_short(x: Int, y: Int, u: Int, v: Int, length: Int, n: Int, d: 
   require 0 <= n <= d, length >= 0, is_shorter(x, y, length), is_shorter(u, v, length)
   claim is_no_longer((d - n) * x + n * u, (d - n) * y + n * v, d * length)
 
-  scaling(x, y, length, d - n)
-  scaling(u, v, length, n)
   triangle((d - n) * x, (d - n) * y, (d - n) * length, n * u, n * v, n * length)
 }
 
@@ -80,8 +67,6 @@ proof fn near_twins(x: Int, y: Int, u: Int, v: Int, d: Int, scale: Int, radius: 
   claim if is_shorter(u, v, d * scale * radius) { is_shorter(x, y, d * (radius + 2)) }
 
   (near, step) = (d * scale * radius, d * (scale * 2))
-  scaling(x, y, d * radius, scale)
-  scaling(x, y, d * (radius + 2), scale)
   if is_shorter(x, y, d * radius) {
     triangle(scale * x, scale * y, near, u - scale * x, v - scale * y, step)
   }
@@ -94,7 +79,6 @@ proof fn foot_is_close(line: Line, point: Point) {
   claim line.comes_within(line.foot(point), line.scale(), point, 2)
 
   some_place_is_as_near(line, point)
-  prove line.distance(point) == 0 or line.distance(point) == 1
 }
 
 proof fn twins_are_close(line: Line, piece: Line, n: Int, d: Int, point: Point, radius: Int) {
@@ -111,7 +95,7 @@ proof fn twins_are_close(line: Line, piece: Line, n: Int, d: Int, point: Point, 
 
   (first, last, scale) = (line.foot(piece.start), line.foot(piece.end), line.scale())
   foot_is_close(line, piece.start)
-  foot_is_close(line, piece.end)
+  foot_is_close(line, piece.end)  // Both ends are close to the line, so all between them is too.
   step_to_twin(line, piece, n, d, first, last, scale, point)
   blend_is_short(
     line.east(first, scale, piece.start),
@@ -139,15 +123,6 @@ proof fn distance_is_below(line: Line, n: Int, d: Int, point: Point, radius: Int
 
   square_is_least(line, n, d, point)
   smaller_root(d * radius, d * line.distance(point))
-  if radius <= line.distance(point) {
-    mul_monotonic(radius, line.distance(point), d)
-    larger_square(d * radius, d * line.distance(point))
-  }
-}
-
-proof fn larger_square(a: Int, b: Int) {
-  require 0 <= a <= b
-  claim a * a <= b * b
 }
 
 proof fn piece_is_not_much_nearer(line: Line, piece: Line, point: Point) {
@@ -157,8 +132,6 @@ proof fn piece_is_not_much_nearer(line: Line, piece: Line, point: Point) {
   (n, d, radius) = (piece.foot(point), piece.scale(), piece.distance(point) + 1)
   some_place_is_as_near(piece, point)
   twins_are_close(line, piece, n, d, point, radius)
-  mul_monotonic(line.foot(piece.start), line.scale(), d - n)
-  mul_monotonic(line.foot(piece.end), line.scale(), n)
   distance_is_below(line, line.twin(piece, n, d), d * line.scale(), point, radius + 2)
 }
 
@@ -182,8 +155,6 @@ proof fn piece_is_not_much_farther(line: Line, piece: Line, point: Point) {
 proof fn same_place(line: Line, n: Int, d: Int, k: Int, point: Point, radius: Int) {
   require k > 0, line.comes_within(n, d, point, radius)
   claim line.comes_within(k * n, k * d, point, radius)
-
-  scaling(line.east(n, d, point), line.north(n, d, point), d * radius, k)
 }
 
 // The path's feet go from one end of the line to the other, so some piece spans the point's foot.

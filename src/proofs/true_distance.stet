@@ -61,18 +61,12 @@ proof fn least_of_parabola(
   mul_monotonic(root * root, least, d * d)
   if along <= 0 {
     mul_nonnegative(d * n, -along)
-    mul_nonnegative(n * n, length)
   } else if along >= length {
-    mul_monotonic(length, along, 2 * d)
     mul_monotonic(d + n, 2 * d, length)
-    mul_nonnegative(d - n, 2 * d * along - length * (d + n))
   } else {
     prove length * value == d * d * square(across) + square(n * length - d * along)
-    mul_monotonic(least * length, square(across), d * d)
     prove length * value >= length * (least * d * d)
   }
-
-  prove value >= least * d * d
 }
 
 proof fn square_is_least(line: Line, n: Int, d: Int, point: Point) {
@@ -106,14 +100,9 @@ proof fn foot_of_parabola(
 
   claim d * d * to_start - 2 * d * n * along + n * n * length < square(d * root)
 
-  value = d * d * to_start - 2 * d * n * along + n * n * length
   least = least_square(length, along, across, to_start)
-  mul_monotonic(least + 1, root * root, d * d)
   if 0 < along < length {
-    prove value == length * square(across)
     mul_monotonic(square(across) + 1, (least + 1) * length, length)
-  } else {
-    prove value == least * d * d
   }
 }
 

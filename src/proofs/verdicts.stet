@@ -63,8 +63,9 @@ pub proof fn same_verdict(a: [Sighting], b: [Sighting], limits: Limits, verdict:
   claim verdict.follows_from(b, limits)
 
   prove every owner: Text { belongs_to(a, limits, owner) == belongs_to(b, limits, owner) } by {
-    // The lists cover each other, so the same argument works in both directions.
     owner_carries_over(a, b, limits, owner)
+
+    // The lists cover each other, so the same argument works in the other direction.
     owner_carries_over(b, a, limits, owner)
   }
 }
@@ -104,13 +105,6 @@ proof fn same_review(
   require is_near_part_of(near, all, limits), nearest.gap <= limits.reach
   require is_fair_review(why, listed, near, limits, nearest)
   claim is_fair_review(why, listed, all, limits, nearest)
-
-  prove is_beside_bridge(near, limits, nearest.gap) == is_beside_bridge(all, limits, nearest.gap)
-  prove every each in all {
-    is_candidate(all, limits, nearest.gap, each) == is_candidate(near, limits, nearest.gap, each)
-  }
-
-  prove reason_for(near, limits, nearest) == reason_for(all, limits, nearest)
 }
 
 pub proof fn same_description(near: [Sighting], all: [Sighting], limits: Limits, verdict: Verdict) {
@@ -122,22 +116,6 @@ pub proof fn same_description(near: [Sighting], all: [Sighting], limits: Limits,
       and near.first_where(each => is_fair_review(why, listed, near, limits, each))
         is some(nearest) {
     same_review(why, listed, near, all, limits, nearest)
-  }
-}
-
-pub proof fn close_road_is_listed(
-  sightings: [Sighting],
-  limits: Limits,
-  nearest: Sighting,
-  close: Sighting,
-) {
-  require sightings.has(nearest), is_nearest(sightings, nearest), sightings.has(close)
-  require close.gap <= nearest.gap + margin_at(sightings, limits, nearest.gap)
-
-  claim every verdict: Verdict {
-    if verdict.describes(sightings, limits) and verdict is :review(_, listed) {
-      lists(listed, close)
-    }
   }
 }
 
