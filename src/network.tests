@@ -55,6 +55,24 @@ test "a report that names no street doesn't name the roads that have none" {
   expect outcomes(map, ["50,0,"]) == ["City A"]
 }
 
+test "a street's name matches whether the map or the report shortens it" {
+  map = """
+    A,Elm Street,City,8,,"LINESTRING (0 0, 100 0)"
+    B,{each("Quarry Road", "QUARRY  Rd.")},County,4,,"LINESTRING (0 20, 100 20)"
+    """
+  expect outcomes(map, ["50,0,Quarry Rd", "50,0,quarry road", "50,0,Quarry Lane"])
+    == ["other_street A B", "other_street A B", "City A"]
+}
+
+test "owners are compared exactly, apart from the spaces around them" {
+  (owner, expected) = each((" City ", "City A"), ("city", "close_roads A B"))
+  map = """
+    A,,City,8,,"LINESTRING (0 0, 100 0)"
+    B,,{owner},8,,"LINESTRING (50 0, 50 100)"
+    """
+  expect outcomes(map, ["50,0,"]) == [expected]
+}
+
 fn any_point(edit rng: random.Rng, extent: Int) -> Point {
   at(rng.between(-extent, extent), rng.between(-extent, extent))
 }
