@@ -20,7 +20,7 @@
 ## Other rules
 - One bad row refuses its whole file, with the line number, and nothing is assigned. That includes a repeated report id, a stretch that doesn't start where its road's last one ended, and a roads file with no roads.
 - Columns may be in any order and case, and extra ones are ignored. `bridge` is yes, no or blank.
-- Positions and widths are rounded to a centimeter, and may be up to 10,000 km. Distances are rounded down.
+- Positions and widths are rounded to a centimeter, and may be up to 10,000 km. Distances, and half of a road's width, are rounded down.
 - Owners and ids are compared exactly, apart from spaces around them, so "City" and "city" are two owners.
 - Street names ignore case, periods and extra spaces, and a last word of St, Rd, Ave, Av, Ln, Dr, Blvd or Hwy is spelled out. A name that matches no road within reach is ignored.
 - A report is beside a bridge if any bridge, whoever owns it, is at most both margins farther than the nearest road.
@@ -28,6 +28,6 @@
 - A named street's closest part includes whatever of it is within the margin of its closest point, and within reach.
 - A review lists each owner's part of a road once, nearest first, or twice if only some of it has the named street's name. Its reason is "names another owner's street" if no other owner is nearly as close, or else "at a bridge" beside one, or else "the road changes owner" if those owners are all on the nearest road.
 - Among equally near roads, the named one is shown first, and then they go by id, owner and street.
-- The old lookup's midpoint is halfway along the bent centerline. It ignores street names and always picks a road. Ties go to the earlier road, and to the earlier stretch.
+- The old lookup's midpoint is halfway along the bent centerline. It ignores street names and always picks a road. Ties go to the earlier stretch, and to the earlier road, though it works in floats, whose rounding may settle a tie between bent roads.
 - Another road of the right owner counts as the right crew. A report that's set aside or off the network isn't counted as a wrong crew, whoever was sent.
 - `assign` puts a ' before a cell that a spreadsheet would run as a formula.

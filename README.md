@@ -48,25 +48,35 @@ A report's street may be blank.
 Distance is to the edge of the pavement: to the bent centerline, less half the width, and 0 on the road.
 
 1. If no road is within `--reach` (25 m), the report is off the network.
-2. If another owner's road is at most `--margin` (3 m) farther than the nearest, it goes to review. Beside a bridge, `--bridge-margin` (5 m) is added to the margin.
+2. If another owner's road is at most `--margin` (3 m) farther than the nearest, it goes to review. The margin is never less than 2 cm, and beside a bridge, `--bridge-margin` (5 m) is added to it.
 3. If it names a street within reach, and another owner has that street's closest part, it goes to review.
 4. Otherwise it's assigned to the owner of the nearest road.
 
 ## What's proved
-For every map, report and choice of limits (src/promises.stet and `route` in src/network.stet):
-- Splitting a straight road at a point exactly on it changes no report's owner, and moves none into or out of review.
+These hold for every map, report and choice of limits (src/promises.stet and `route` in src/network.stet). They start from the roads and reports as they were read, and stop at the verdict, before it's printed.
+- Every report gets one verdict, by the four steps above. The search's shortcuts never change it.
+- A report is off the network exactly when no road is within reach.
 - A report within reach that's nearly as close to two owners' roads goes to review, whatever street it names.
-- Every report gets one verdict, and is off the network exactly when no road is within reach.
 - A report is only assigned to the owner of the nearest road. It always is if that road is within reach, and every other owner's road is farther by more than both margins together and isn't the one named.
-- The search's shortcuts never change who a report goes to.
+- An assigned report carries the nearest road, and its distance from that road.
+- A review lists every road that's nearly as close and the closest part of the named street, each with its owner, and no other road. Its reason follows the rule in NOTES.md.
+- Splitting a straight road at a point that is exactly on it, once rounded to a centimeter, changes no report's owner, and moves none into or out of review.
+- Splitting any number of roads at points less than 2 cm from them moves no report from one owner to another. That allows for a split being rounded to a centimeter. Such a split may still move a report that's right at a limit into or out of review, or across the reach.
 
-It's also proved that a report counts as "wrong crew" exactly when it's assigned to someone other than the owner that the old lookup chose (src/comparison.stet).
+The distance to a straight piece of centerline is proved to be the true distance, rounded down to a centimeter (src/geometry.stet).
+
+For `compare` (src/comparison.stet), it's proved that the old lookup is given each road's centerline and each report's position, and that the crew sent is the owner of the segment that it answers with. A report counts as "wrong crew" exactly when it's assigned to another owner than that.
+
+## What's checked at run time
+The C lookup runs in a sandbox. If it named a road or a segment that doesn't exist, or gave too many or too few answers, `compare` would stop with a panic and print no results.
 
 ## What's only tested
-- That the distance formula is the true distance, to a centimeter. The proofs take it as the meaning of "near".
-- Splits that aren't exactly on the road. Positions are rounded to a centimeter, so such a split bends the road slightly, and a report that's right at a limit may cross it. With the default margin, none has moved from one owner to another.
-- Reading the files, matching street names, the reasons and roads shown for a verdict, and printing.
-- The C lookup, which runs in a sandbox, and pairing its answers with the reports.
+src/model.tests compares all that `assign` and `compare` print with a plain version, on small generated maps. That and the other tests cover:
+- Reading the files and options, passing them to the proved functions, the default limits, matching street names, printing and exit codes.
+- Taking half a road's width off its distance, and telling which roads a report named. The proofs take both as given.
+- The order of a review's candidates, that none is repeated, and which of several equally near roads is shown.
+- That an extra point, an extra row or a new road id in the roads file is a split in the proofs' sense (src/splits.tests).
+- That the C lookup picks the closest midpoint and the segment that holds it, and that `compare` counts and lists each report under the right heading.
 - That no report in the made-up town is assigned to anyone but the owner it was made up for.
 
 On 100,000 roads and 200,000 reports, `assign` takes about 3 seconds and 260 MB. `compare` takes about 25 seconds, since the old lookup tries every road for each report.
