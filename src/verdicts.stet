@@ -201,8 +201,7 @@ pub fn judge(sightings: [Sighting], limits: Limits) -> Verdict {
   if rivals.is_empty() { return :assigned(nearest) }
 
   why = doubt(nearest, rivals, margin, is_at_bridge)
-  prove is_at_bridge == is_beside_bridge(sightings, limits, nearest.gap)
-  prove why == reason_for(sightings, limits, nearest)
+  proof doubt_gives_the_reason(sightings, limits, nearest, rivals, margin, is_at_bridge)
 
   listed = one_for_each_road(candidates)
   prove is_fair_review(why, listed, sightings, limits, nearest)

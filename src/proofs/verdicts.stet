@@ -87,6 +87,28 @@ pub proof fn rival_forces_review(
   }
 }
 
+// This is a lemma of its own because the search is slow among all that's known in `judge`.
+proof fn doubt_gives_the_reason(
+  sightings: [Sighting],
+  limits: Limits,
+  nearest: Sighting,
+  rivals: [Sighting],
+  margin: Int,
+  is_at_bridge: Bool,
+) {
+  require margin == margin_at(sightings, limits, nearest.gap)
+  require is_at_bridge == is_beside_bridge(sightings, limits, nearest.gap)
+  require every each in rivals {
+    sightings.has(each) and each.stretch.owner != nearest.stretch.owner
+  }
+
+  require every each in sightings {
+    if is_close_rival(sightings, limits, nearest, each) { rivals.has(each) }
+  }
+
+  claim doubt(nearest, rivals, margin, is_at_bridge) == reason_for(sightings, limits, nearest)
+}
+
 // Whether `near` is `all` without some of the sightings that are beyond the horizon.
 pub spec fn is_near_part_of(near: [Sighting], all: [Sighting], limits: Limits) -> Bool {
   (every each in near { all.has(each) }) and every each in all {
