@@ -91,9 +91,9 @@ pub proof fn rounded_splits_move_no_report_between_owners(
   }
 
   cuts_are_nearly_covered(before, paths, after, reports[i])
+  (old_view, new_view) = (sight_all(before, reports[i]), sight_all(after, reports[i]))
 
   // To swap owners, a lead of more than the margin would have to become one the other way.
-  (old_view, new_view) = (sight_all(before, reports[i]), sight_all(after, reports[i]))
   verdicts.margin_absorbs_rounding(old_view, new_view, limits, was, now)
 }
 

@@ -63,10 +63,9 @@ pub proof fn same_verdict(a: [Sighting], b: [Sighting], limits: Limits, verdict:
   claim verdict.follows_from(b, limits)
 
   prove every owner: Text { belongs_to(a, limits, owner) == belongs_to(b, limits, owner) } by {
-    owner_carries_over(a, b, limits, owner)
-
-    // The lists cover each other, so the same argument works in the other direction.
-    owner_carries_over(b, a, limits, owner)
+    // The lists cover each other, so the same argument works in both directions.
+    owner_carries_over(a, b, limits, owner)  // This is from `a` to `b`,
+    owner_carries_over(b, a, limits, owner)  // and this is back again.
   }
 }
 
