@@ -168,6 +168,25 @@ test "a bad file is named, and nothing is assigned" with scenarios {
   })
 }
 
+test "ditto marks don't make the reports between them vanish" with scenarios {
+  with_tool(() => {
+    write_file(
+      "reports",
+      """
+        report,x,y,street
+        1,40,0,Mill Lane
+        2,50,0,"
+        3,900,0,
+        4,60,0,"
+        """,
+    )
+    expect run_command("{each("assign", "compare")} roads reports") == CommandResult {
+      exit_code: 1,
+      stderr: "potholes: reports: line 3: a stray quote joins this row to the rows below it\n",
+    }
+  })
+}
+
 test "an id can't run as a formula in a spreadsheet" with scenarios {
   with_tool(() => {
     write_file("reports", "report,x,y,street\n=1+1,40,0,")
