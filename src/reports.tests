@@ -1,3 +1,4 @@
+import random
 import ./geometry { at }
 import ./rows { BadInput }
 
@@ -18,3 +19,50 @@ expect read("{header}7,0,0,\n8,0,0,\n7 ,1,1,\n") fails BadInput {
 expect read("{header}p7,0,0,\nP7,0,0,\n").map(report => report.id) == ["p7", "P7"]
 expect read("{header},0,0,\n") fails BadInput { line: 2, message: "report can't be blank" }
 expect read("{header}7,{each("", "east", "NaN", "1e8")},0,\n") fails BadInput { line: 2, .. }
+
+// Where the free text is, in files that have the same reports.
+table Layout   | header: Str {
+  street_last  | "report,x,y,street"
+  street_first | "street,report,x,y"
+  notes_last   | "report,x,y,street,notes"
+  notes_inside | "report,notes,y,street,x"
+}
+
+// A file of four reports, whose free text comes from `text`.
+fn Layout.file(self, text: fn() -> Text) -> Text {
+  var file = "{@header}\n"
+  for number in 1..=4 {
+    cells = @header.split(',').map(column => match column {
+      "report" => "P{number}"
+      "x" | "y" => "{number}.5"
+      else => text()
+    })
+
+    file.add("{cells.join(",")}\n")
+  }
+
+  file
+}
+
+const all_ids: List<Text> = ["P1", "P2", "P3", "P4"]
+
+// Rule 3, for a file that was written with no care for quotes.
+test "a file is refused, or every report in it is read" (layout: Layout, seed: u32) {
+  var rng = random.new(seed)
+  typed: [Str] = ["", "Elm St", `"`, `"Elm`, `6"`, `""`, `"Elm, north"`]
+  for _ in 0..100 {
+    found = read(layout.file(() => typed[rng.below(typed.size)])) catch _ { continue }
+    expect found.map(report => report.id) == all_ids
+  }
+}
+
+test "a cell that's properly quoted may have several lines" {
+  cell = each(
+    "Elm St\n",
+    "12 Elm St\r\nFlat 2, Springfield",
+    "It's bad.\nIt's deep, wide, old, wet, dark, and by number 12, too",
+    "Two holes, at\n35.2, -1.5",
+  )
+
+  expect read(each(Layout.all).file(() => "\"{cell}\"")).map(report => report.id) == all_ids
+}
