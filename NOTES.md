@@ -19,6 +19,7 @@
 
 ## Other rules
 - One bad row refuses its whole file, with the line number, and nothing is assigned. That includes a repeated report id, a stretch that doesn't start where its road's last one ended, and a roads file with no roads.
+- A cell in quotes may have several lines. But if a report's row has two lines that each look like a report, with a whole row's commas and two numbers, a stray quote must have joined them, and it's a bad row.
 - Columns may be in any order and case, and extra ones are ignored. `bridge` is yes, no or blank.
 - Positions and widths are rounded to a centimeter, and may be up to 10,000 km. Distances, and half of a road's width, are rounded down.
 - Owners and ids are compared exactly, apart from spaces around them, so "City" and "city" are two owners.

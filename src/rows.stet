@@ -16,6 +16,9 @@ pub fn Row.required_cell(self, column: Str) -> Str {
   cell
 }
 
+// Every cell as it was written, including those in other columns.
+pub fn Row.cells(self) -> [Text] { @reader.row }
+
 pub fn Row.error(self, take message: Text) -> BadInput { BadInput { line: @reader.line, message } }
 
 // The file must have these columns, in any order and any case. It may have others too.
