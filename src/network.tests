@@ -64,8 +64,19 @@ test "a street's name matches whether the map or the report shortens it" {
     == ["other_street A B", "other_street A B", "City A"]
 }
 
+test "a street's name matches with any kind of space in it" {
+  map = """
+    A,Elm Street,City,8,,"LINESTRING (0 0, 100 0)"
+    B,Quarry Road,County,4,,"LINESTRING (0 20, 100 20)"
+    """
+  expect outcomes(map, ["50,0,Quarry{each("\u{a0}", "\u{202f} ", "\u{3000}")}Rd"])
+    == ["other_street A B"]
+}
+
 test "owners are compared exactly, apart from the spaces around them" {
-  (owner, expected) = each((" City ", "City A"), ("city", "close_roads A B"))
+  (owner, expected) =
+    each((" City ", "City A"), ("\u{3000}City\u{a0}", "City A"), ("city", "close_roads A B"))
+
   map = """
     A,,City,8,,"LINESTRING (0 0, 100 0)"
     B,,{owner},8,,"LINESTRING (50 0, 50 100)"

@@ -16,6 +16,12 @@ expect read("{header}7,0,0,\n8,0,0,\n7 ,1,1,\n") fails BadInput {
   message: "report 7 appears twice",
 }
 
+expect read("{header}7,0,0,\n7\u{a0},1,1,\n") fails BadInput {
+  line: 3,
+  message: "report 7 appears twice",
+}
+
+expect read("report\u{a0},x,y,street\n7,0,0,\n").size == 1
 expect read("{header}p7,0,0,\nP7,0,0,\n").map(report => report.id) == ["p7", "P7"]
 expect read("{header},0,0,\n") fails BadInput { line: 2, message: "report can't be blank" }
 expect read("{header}7,{each("", "east", "NaN", "1e8")},0,\n") fails BadInput { line: 2, .. }

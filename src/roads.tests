@@ -46,6 +46,7 @@ test "a bad row is refused with its line" {
   (row, complaint) = each(
     (`,Elm,City,8,,"LINESTRING (0 0, 1 1)"`, "road can't be blank"),
     (`B,Elm, ,8,,"LINESTRING (0 0, 1 1)"`, "owner can't be blank"),
+    ("B,Elm,\u{a0},8,,\"LINESTRING (0 0, 1 1)\"", "owner can't be blank"),
     (`B,Elm,City,-8,,"LINESTRING (0 0, 1 1)"`, "width must"),
     (`B,Elm,City,8,maybe,"LINESTRING (0 0, 1 1)"`, "bridge must"),
     (`B,Elm,City,8,,"LINESTRING (0 0)"`, "centerline must"),
