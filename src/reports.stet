@@ -1,4 +1,5 @@
 // Reads the reports file.
+import unicode
 import ./geometry { Point }
 import ./meters
 import ./rows
@@ -16,7 +17,7 @@ fn holds_several_reports(cells: [Text]) -> Bool {
 
   report_lines = cells.join(",").lines().count(line => {
     parts = line.split(',').list()
-    parts.size >= cells.size and parts.count(part => part.trim().to_float() is not none) >= 2
+    parts.size >= cells.size and parts.count(part => unicode.trim(part).to_float() is not none) >= 2
   })
 
   report_lines > 1

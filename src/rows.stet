@@ -1,5 +1,6 @@
 // Reads a CSV file's rows by the names in its header.
 import csv
+import unicode
 
 pub data BadInput { line: Int, message: Text }
 
@@ -7,7 +8,7 @@ pub type Row { reader: read csv.Reader }
 
 // The cell in one of the columns that `each_row` was given, without spaces around it.
 pub fn Row.cell(self, column: Str) -> Str {
-  (@reader.get(column) else panic("each_row checked that the column exists")).trim()
+  unicode.trim(@reader.get(column) else panic("each_row checked that the column exists"))
 }
 
 pub fn Row.required_cell(self, column: Str) -> Str {
@@ -25,7 +26,7 @@ pub fn Row.error(self, take message: Text) -> BadInput { BadInput { line: @reade
 pub fn each_row(text: Str, columns: [Str], visit: fn(Row) fails BadInput) {
   {
     var reader = csv.named_reader(text, ',')
-    reader.rename_columns(name => name.trim().lower_ascii())
+    reader.rename_columns(name => unicode.trim(name).lower_ascii())
     if columns.first_where(column => not reader.names.any(name => name == column))
         is some(missing) {
       fail BadInput { line: reader.line, message: "the header has no column named {missing}" }

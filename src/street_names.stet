@@ -16,7 +16,7 @@ table in_full(word: Str) -> Str {
 // the last word is read as an abbreviation, since "St Ann's Rd" begins with a saint.
 pub fn key(name: Str) -> Text {
   plain = unicode.name_key(name).replace(".", " ")
-  words = plain.words().list()
+  words = unicode.words(plain)
   List
     .filled_by(words.size, i => if i == words.size - 1 { in_full(words[i]) } else { words[i] })
     .join(" ")
