@@ -73,6 +73,17 @@ test "a street's name matches with any kind of space in it" {
     == ["other_street A B"]
 }
 
+test "a street's name matches however its initials and apostrophes are typed" {
+  (on_map, typed) =
+    each(("MLK Blvd", "M.L.K. Blvd"), ("U.S. 1", "US 1"), ("St Ann's Road", "St Ann’s Road"))
+
+  map = """
+    A,Elm Street,City,8,,"LINESTRING (0 0, 100 0)"
+    B,{on_map},County,4,,"LINESTRING (0 20, 100 20)"
+    """
+  expect outcomes(map, ["50,0,{typed}"]) == ["other_street A B"]
+}
+
 test "owners are compared exactly, apart from the spaces around them" {
   (owner, expected) =
     each((" City ", "City A"), ("\u{3000}City\u{a0}", "City A"), ("city", "close_roads A B"))
