@@ -23,7 +23,7 @@
 - Columns may be in any order and case, and extra ones are ignored. `bridge` is yes, no or blank.
 - Positions and widths are rounded to a centimeter, and may be up to 10,000 km. Distances, and half of a road's width, are rounded down.
 - Owners and ids are compared exactly, apart from spaces around them, so "City" and "city" are two owners.
-- Street names ignore case, periods and extra spaces, and a last word of St, Rd, Ave, Av, Ln, Dr, Blvd or Hwy is spelled out. A name that matches no road within reach is ignored.
+- Street names ignore case, extra spaces and the shape of an apostrophe. A period counts as a space, initials in a row are one word ("M.L.K." is "MLK"), and a last word of St, Rd, Ave, Av, Ln, Dr, Blvd or Hwy is spelled out. A name that matches no road within reach is ignored.
 - A report is beside a bridge if any bridge, whoever owns it, is at most both margins farther than the nearest road.
 - A rival road counts even if it's just out of reach, as long as the nearest road isn't.
 - A named street's closest part includes whatever of it is within the margin of its closest point, and within reach.

@@ -12,14 +12,28 @@ table in_full(word: Str) -> Str {
   else          => word
 }
 
-// Two names are the same street if their keys are equal, and a blank name has an empty key. Only
-// the last word is read as an abbreviation, since "St Ann's Rd" begins with a saint.
+fn is_initial(word: Str) -> Bool { word.char_list() is [only] and unicode.is_letter(only) }
+
+// Two names are the same street if their keys are equal, and a blank name has an empty key.
 pub fn key(name: Str) -> Text {
-  plain = unicode.name_key(name).replace(".", " ")
-  words = unicode.words(plain)
-  List
-    .filled_by(words.size, i => if i == words.size - 1 { in_full(words[i]) } else { words[i] })
-    .join(" ")
+  var plain = unicode.name_key(name).replace(".", " ")
+  for apostrophe in ["‘", "’", "ʼ"] { plain = plain.replace(apostrophe, "'") }
+
+  // Initials in a row are one word, so that "M.L.K." is "MLK".
+  var words = List<Text>(), follows_initial = false
+  for word in unicode.words(plain) {
+    if follows_initial and is_initial(word) and edit words.last() is some(initials) {
+      initials.add(word)
+    } else {
+      words.push(word)
+    }
+
+    follows_initial = is_initial(word)
+  }
+
+  // Only the last word is read as an abbreviation, since "St Ann's Rd" begins with a saint.
+  if edit words.last() is some(last) { last = in_full(last) }
+  words.join(" ")
 }
 
 expect key(each("Mill Lane", " MILL   ln. ", "mill ln")) == "mill lane"
