@@ -22,6 +22,7 @@ expect read("{header}7,0,0,\n7\u{a0},1,1,\n") fails BadInput {
 }
 
 expect read("report\u{a0},x,y,street\n7,0,0,\n").size == 1
+expect read("report,x,y,street,note,{each("note", "Note")}\n7,0,0,,a,b\n").size == 1
 expect read("{header}p7,0,0,\nP7,0,0,\n").map(report => report.id) == ["p7", "P7"]
 expect read("{header},0,0,\n") fails BadInput { line: 2, message: "report can't be blank" }
 expect read("{header}7,{each("", "east", "NaN", "1e8")},0,\n") fails BadInput { line: 2, .. }
