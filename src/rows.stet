@@ -4,11 +4,12 @@ import unicode
 
 pub data BadInput { line: Int, message: Text }
 
-pub type Row { reader: read csv.Reader }
+pub type Row { reader: read csv.Reader, names: [Text] }
 
 // The cell in one of the columns that `each_row` was given, without spaces around it.
 pub fn Row.cell(self, column: Str) -> Str {
-  unicode.trim(@reader.get(column) else panic("each_row checked that the column exists"))
+  at = @names.find_where(name => name == column) else panic("each_row checked that it exists")
+  unicode.trim(@reader.row[at])
 }
 
 pub fn Row.required_cell(self, column: Str) -> Str {
@@ -22,17 +23,31 @@ pub fn Row.cells(self) -> [Text] { @reader.row }
 
 pub fn Row.error(self, take message: Text) -> BadInput { BadInput { line: @reader.line, message } }
 
-// The file must have these columns, in any order and any case. It may have others too.
+// The file must have each of these columns once, in any order and any case. It may have others too,
+// whose names may repeat, which `csv.named_reader` wouldn't allow.
 pub fn each_row(text: Str, columns: [Str], visit: fn(Row) fails BadInput) {
   {
-    var reader = csv.named_reader(text, ',')
-    reader.rename_columns(name => unicode.trim(name).lower_ascii())
-    if columns.first_where(column => not reader.names.any(name => name == column))
-        is some(missing) {
-      fail BadInput { line: reader.line, message: "the header has no column named {missing}" }
+    var reader = csv.reader(text, ',')
+    header: [Text] = if reader.next() { reader.row } else { [] }
+    names = header.map(name => unicode.trim(name).lower_ascii())
+    for column in columns {
+      count = names.count(name => name == column)
+      if count != 1 {
+        amount = if count == 0 { "no" } else { "more than one" }
+        fail BadInput {
+          line: reader.line,
+          message: "the header has {amount} column named {column}",
+        }
+      }
     }
 
-    while reader.next() { visit(Row { reader }) }
+    while reader.next() {
+      if reader.row.size != names.size {
+        fail csv.ParseError { line: reader.line, kind: :wrong_cell_count }
+      }
+
+      visit(Row { reader, names })
+    }
   } catch csv.ParseError(e) {
     fail BadInput { line: e.line, message: "{e.kind.message()}" }
   }
