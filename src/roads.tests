@@ -1,3 +1,4 @@
+import tasks
 import ./geometry { at }
 
 const header = "road,street,owner,width,bridge,centerline\n"
@@ -72,4 +73,10 @@ expect read("") fails BadInput { line: 1, message: "the header has no column nam
 expect read("road,street,owner,width,centerline\n") fails BadInput {
   line: 1,
   message: "the header has no column named bridge",
+}
+
+test "a long name on a road with many points fits in little memory" {
+  points = List.filled_by(2000, x => "{x} 0").join(", ")
+  text = "{header}A,{"x".repeat(8000)},City,8,,\"LINESTRING ({points})\"\n"
+  expect tasks.isolated(tasks.Limits { memory: 4 << 20 }, () => read(text)[0].segments.size) == 1999
 }
