@@ -1,4 +1,5 @@
 import random
+import tasks
 import ./geometry { Line, at }
 import ./reports
 import ./roads { Stretch }
@@ -172,4 +173,24 @@ test "a rounded split never moves a report from one owner to another" (seed: u32
       expect now.stretch.owner == was.stretch.owner
     }
   }
+}
+
+// The files come to under 200 KB, and a copy of the name for each point or report to 20 MB.
+test "routing doesn't keep a copy of a name for each point or report" {
+  long = "x".repeat(20_000)
+  (road, street, owner) = each((long, "", "City"), ("A", long, "City"), ("A", "", long))
+  points = List.filled_by(1000, x => "{x} 0").join(", ")
+  map = """
+    road,street,owner,width,bridge,centerline
+    {road},{street},{owner},8,,"LINESTRING ({points})"
+    B,,County,8,,"LINESTRING (0 0, 500 0)"
+    """
+  filed = List.filled_by(1000, i => Report { id: "{i}", point: at(100 * i, 0) })
+
+  counts = tasks.isolated(tasks.Limits { memory: 4 << 20 }, () => {
+    found = route(roads.read(map).flat_map(each => each.segments), filed, limits)
+    (found.count(each => each is :review(_, _)), found.count(each => each is :assigned(_)))
+  })
+
+  expect counts == (508, 492)
 }
