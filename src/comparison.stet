@@ -7,7 +7,7 @@ import ./roads { Roads, Stretch }
 import ./verdicts { Verdict }
 
 // Returns, for each report, the stretch at the midpoint of the road that the old lookup picks.
-pub fn old_choices(map: Roads, filed: [Report]) -> List<Stretch> {
+pub fn old_choices(map: Roads, filed: [Report]) -> List<Frozen<Stretch>> {
   // The lookup is asked about these roads and reports, and its answers are used as they came.
   claim any Midpoints.look_up(lines, points) returned picks {
     lines.size == map.size
@@ -22,7 +22,7 @@ pub fn old_choices(map: Roads, filed: [Report]) -> List<Stretch> {
 }
 
 // One report: the stretch whose owner was sent, and the verdict by distance to the road itself.
-pub data Case { report: Text, sent: Stretch, verdict: Verdict }
+pub data Case { report: Text, sent: Frozen<Stretch>, verdict: Verdict }
 
 pub type Finding = right_crew | wrong_crew | set_aside | off_network
 
@@ -45,7 +45,7 @@ pub fn Case.finding(self) -> Finding {
   }
 }
 
-pub fn cases(filed: [Report], sent: [Stretch], outcomes: [Verdict]) -> List<Case> {
+pub fn cases(filed: [Report], sent: [Frozen<Stretch>], outcomes: [Verdict]) -> List<Case> {
   require sent.size == filed.size, outcomes.size == filed.size
 
   claim result.size == filed.size

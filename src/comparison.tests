@@ -56,7 +56,7 @@ fn Walk.road(self, number: Int) -> Road {
       is_bridge: false,
     }
 
-    segments.push(Segment { stretch, line: Line { start, end } })
+    segments.push(Segment { stretch: Frozen.of(stretch), line: Line { start, end } })
     start = end
   }
 

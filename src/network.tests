@@ -114,7 +114,10 @@ fn any_segment(edit rng: random.Rng, id: Int, extent: Int) -> Segment {
   // Both sides are multiples of 12, so there are exact points along it to split at.
   start = any_point(edit rng, extent)
   step = any_point(edit rng, 500)
-  Segment { stretch, line: Line { start, end: at(start.x + 12 * step.x, start.y + 12 * step.y) } }
+  Segment {
+    stretch: Frozen.of(stretch),
+    line: Line { start, end: at(start.x + 12 * step.x, start.y + 12 * step.y) },
+  }
 }
 
 fn any_reports(edit rng: random.Rng, count: Size, extent: Int) -> List<Report> {

@@ -22,8 +22,8 @@ pub fn Stretch.label(self) -> Text {
   if @street.is_empty() { @road } else { "{@road} {@street}" }
 }
 
-// A straight piece of a stretch.
-pub data Segment { stretch: Stretch, line: Line }
+// A straight piece of a stretch. There may be thousands, so they share it.
+pub data Segment { stretch: Frozen<Stretch>, line: Line }
 
 // Each segment starts where the one before it ends.
 pub data Road { segments: List<Segment> } where segments.size > 0
@@ -53,7 +53,7 @@ fn read_centerline(text: Str) -> Centerline? {
 }
 
 fn read_segments(row: Row) -> List<Segment> {
-  stretch = Stretch {
+  stretch = Frozen.of(Stretch {
     road: row.required_cell("road"),
     street: row.cell("street"),
     street_key: street_names.key(row.cell("street")),
@@ -65,7 +65,7 @@ fn read_segments(row: Row) -> List<Segment> {
       "no" | "" => false
       else => fail row.error("bridge must be yes, no or blank")
     },
-  }
+  })
 
   points = read_centerline(row.cell("centerline")) else fail row.error(
     "centerline must be like LINESTRING (0 0, 10 5), with two or more points, in meters up to 10,000,000"

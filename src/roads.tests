@@ -18,14 +18,14 @@ test "a road's stretches join up, even with other roads between them" {
   expect found[0].segments.map(segment => segment.stretch.is_bridge) == [false, false, true]
   expect found[1].segments == [
     Segment {
-      stretch: Stretch {
+      stretch: Frozen.of(Stretch {
         road: "B",
         street: "",
         street_key: "",
         owner: "Park",
         width: 350,
         is_bridge: false,
-      },
+      }),
       line: Line { start: at(-100, -100), end: at(-250, -200) },
     },
   ]
@@ -33,7 +33,7 @@ test "a road's stretches join up, even with other roads between them" {
 
 test "columns may be in any order and case, with others among them" {
   text = "\u{feff}Centerline,lanes,BRIDGE, width ,owner,street,road\r\n\"LINESTRING (0 0, 1 1)\",2,,8, City ,Elm,A\r\n"
-  expect read(text)[0].segments[0].stretch == Stretch {
+  expect read(text)[0].segments[0].stretch.value == Stretch {
     road: "A",
     street: "Elm",
     street_key: "elm",

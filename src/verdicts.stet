@@ -21,7 +21,7 @@ pub fn Limits.horizon(self) -> Size { @reach + @margin + @bridge_margin }
 
 // A piece of road as seen from a report. `gap` is the distance to the edge of its pavement, and
 // `is_named` says whether the report named its street.
-pub data Sighting { stretch: Stretch, gap: Size, is_named: Bool }
+pub data Sighting { stretch: Frozen<Stretch>, gap: Size, is_named: Bool }
 
 // Why a report could belong to more than one owner.
 pub table Doubt | explanation: Str {

@@ -8,7 +8,7 @@ fn seen(
   is_bridge: Bool = false,
 ) -> Sighting {
   stretch = Stretch { road, street: "", street_key: "", owner, width: 0, is_bridge }
-  Sighting { stretch, gap, is_named }
+  Sighting { stretch: Frozen.of(stretch), gap, is_named }
 }
 
 // The verdict in a few words, with the roads that it names.
