@@ -148,6 +148,79 @@ pub proof fn crews_get_only_their_own_roads(
   }
 }
 
+// Rule 4, said without `gap`, so that it would fail if a road were taken to be narrower than it is.
+// The report is on the pavement of `under`, around the place that's `n / d` of the way along it.
+pub proof fn no_crew_is_sent_to_anothers_pavement(
+  segments: [Segment],
+  under: Segment,
+  n: Int,
+  d: Int,
+  reports: [Report],
+  limits: Limits,
+  i: Size,
+) {
+  require i < reports.size, segments.has(under), 0 <= n <= d, d > 0
+  require under.line.comes_within(n, d, reports[i].point, under.stretch.width / 2 + 1)
+
+  claim match route(segments, reports, limits)[i] {
+    :assigned(shown) => shown.stretch.owner == under.stretch.owner and shown.gap == 0
+    :review(_, listed) => any shown in listed { shown.stretch.owner == under.stretch.owner }
+    :off_network => false
+  }
+
+  geometry.within_radius(under.line, n, d, reports[i].point, under.stretch.width / 2 + 1)
+  prove gap(under, reports[i].point) == 0
+  prove sight_all(segments, reports[i]).has(sight(under, reports[i]))
+  if route(segments, reports, limits)[i] is :assigned(shown) {
+    crews_get_only_their_own_roads(segments, under, shown.stretch.owner, reports, limits, i)
+  }
+}
+
+// Rule 4 again, which would fail if a road were taken to be wider than it is.
+pub proof fn no_crew_is_sent_beyond_its_reach(
+  segments: [Segment],
+  owner: Text,
+  reports: [Report],
+  limits: Limits,
+  i: Size,
+) {
+  require i < reports.size
+
+  claim if route(segments, reports, limits)[i].is_assigned_to(owner) {
+    any each in segments {
+      each.stretch.owner == owner
+        and 2 * (each.line.distance(reports[i].point) - limits.reach) <= each.stretch.width
+    }
+  }
+}
+
+// A reporter's word isn't overruled: if the named street is within reach and all of it is one
+// owner's, nobody else is sent. This doesn't use `sight`, so it would fail if a name were missed.
+pub proof fn no_crew_is_sent_to_anothers_named_street(
+  segments: [Segment],
+  named: Segment,
+  owner: Text,
+  reports: [Report],
+  limits: Limits,
+  i: Size,
+) {
+  require i < reports.size, segments.has(named), gap(named, reports[i].point) <= limits.reach
+  require reports[i].street_key != "", named.stretch.street_key == reports[i].street_key
+  require every each in segments {
+    if each.stretch.street_key == reports[i].street_key {
+      each.stretch.owner == named.stretch.owner
+    }
+  }
+
+  claim if route(segments, reports, limits)[i].is_assigned_to(owner) {
+    owner == named.stretch.owner
+  }
+
+  view = sight_all(segments, reports[i])
+  prove view.has(sight(named, reports[i]))
+  verdicts.name_keeps_others_out(view, limits, sight(named, reports[i]), owner)
+}
+
 // Rule 5. Without it, sending every report to review would keep the other rules.
 pub proof fn plain_cases_are_assigned(
   segments: [Segment],

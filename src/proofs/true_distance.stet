@@ -121,3 +121,11 @@ proof fn square_is_reached(line: Line, point: Point) {
     line.distance(point) + 1,
   )
 }
+
+// If any place on the line is within a radius, `distance` is less than that radius.
+pub proof fn within_radius(line: Line, n: Int, d: Int, point: Point, radius: Size) {
+  require 0 <= n <= d, d > 0, line.comes_within(n, d, point, radius)
+  claim line.distance(point) < radius
+
+  no_place_is_nearer(line, n, d, point)
+}

@@ -86,6 +86,24 @@ pub proof fn rival_forces_review(
   }
 }
 
+pub proof fn name_keeps_others_out(
+  sightings: [Sighting],
+  limits: Limits,
+  named: Sighting,
+  owner: Text,
+) {
+  require sightings.has(named), named.is_named, named.gap <= limits.reach
+  require every each in sightings {
+    if each.is_named { each.stretch.owner == named.stretch.owner }
+  }
+
+  claim if belongs_to(sightings, limits, owner) { owner == named.stretch.owner }
+
+  if sightings.filter(each => each.is_named).min_by(each => each.gap) is some(closest) {
+    prove is_named_part(sightings, limits, 0, closest)
+  }
+}
+
 // This is a lemma of its own because the search is slow among all that's known in `judge`.
 proof fn doubt_gives_the_reason(
   sightings: [Sighting],
