@@ -169,8 +169,6 @@ pub proof fn no_crew_is_sent_to_anothers_pavement(
   }
 
   geometry.within_radius(under.line, n, d, reports[i].point, under.stretch.width / 2 + 1)
-  prove gap(under, reports[i].point) == 0
-  prove sight_all(segments, reports[i]).has(sight(under, reports[i]))
   if route(segments, reports, limits)[i] is :assigned(shown) {
     crews_get_only_their_own_roads(segments, under, shown.stretch.owner, reports, limits, i)
   }
@@ -217,7 +215,6 @@ pub proof fn no_crew_is_sent_to_anothers_named_street(
   }
 
   view = sight_all(segments, reports[i])
-  prove view.has(sight(named, reports[i]))
   verdicts.name_keeps_others_out(view, limits, sight(named, reports[i]), owner)
 }
 

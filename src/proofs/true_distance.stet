@@ -60,6 +60,7 @@ proof fn least_of_parabola(
   least = least_square(length, along, across, to_start)
   mul_monotonic(root * root, least, d * d)
   if along <= 0 {
+    // The point is behind the start, so going on only adds distance.
     mul_nonnegative(d * n, -along)
   } else if along >= length {
     mul_monotonic(d + n, 2 * d, length)
