@@ -45,7 +45,7 @@ A report's street may be blank.
     P1,35.2,-1.5,Mill Ln
 
 ## How a report is decided
-Distance is to the edge of the pavement: to the bent centerline, less half the width, and 0 on the road.
+Distance is to the edge of the pavement: to the bent centerline, less half the width, and 0 on the road. So the pavement has round ends, which reach half a width past the end of each stretch.
 
 1. If no road is within `--reach` (25 m), the report is off the network.
 2. If another owner's road is at most `--margin` (3 m) farther than the nearest, it goes to review. The margin is never less than 2 cm, and beside a bridge, `--bridge-margin` (5 m) is added to it.
@@ -58,6 +58,8 @@ These hold for every map, report and choice of limits (src/promises.stet and `ro
 - A report is off the network exactly when no road is within reach.
 - A report within reach that's nearly as close to two owners' roads goes to review, whatever street it names.
 - A report is only assigned to the owner of the nearest road. It always is if that road is within reach, and every other owner's road is farther by more than both margins together and isn't the one named.
+- A report on an owner's pavement, which is within half a width of the centerline, is assigned to that owner or goes to a review that lists that owner. A crew is never sent farther from its centerline than the reach and half the width.
+- If a report names a street within reach, and every road of that name is one owner's, it's never assigned to anyone else. Which spellings are the same name is only tested.
 - An assigned report carries the nearest road, and its distance from that road.
 - A review lists every road that's nearly as close and the closest part of the named street, each with its owner, and no other road. Its reason follows the rule in NOTES.md.
 - Splitting a straight road at a point that is exactly on it, once rounded to a centimeter, changes no report's owner, and moves none into or out of review.
@@ -73,10 +75,11 @@ The C lookup runs in a sandbox. If it named a road or a segment that doesn't exi
 ## What's only tested
 src/model.tests compares all that `assign` and `compare` print with a plain version, on small generated maps. That and the other tests cover:
 - Reading the files and options, passing them to the proved functions, the default limits, matching street names, printing and exit codes.
-- Taking half a road's width off its distance, and telling which roads a report named. The proofs take both as given.
+- That stray quotes don't make a report vanish as its file is read, and that memory doesn't grow with a name's length times the number of points.
+- The exact distance to the pavement's edge, and which roads are marked as named. The proofs share those with the code, and only check them as far as the rules above on pavements and named streets.
 - The order of a review's candidates, that none is repeated, and which of several equally near roads is shown.
 - That an extra point, an extra row or a new road id in the roads file is a split in the proofs' sense (src/splits.tests).
 - That the C lookup picks the closest midpoint and the segment that holds it, and that `compare` counts and lists each report under the right heading.
 - That no report in the made-up town is assigned to anyone but the owner it was made up for.
 
-On 100,000 roads and 200,000 reports, `assign` takes about 3 seconds and 260 MB. `compare` takes about 25 seconds, since the old lookup tries every road for each report.
+On 100,000 roads and 200,000 reports, `assign` takes about 3 seconds and 120 MB. Its time grows faster than the files do, and four times as much of both takes about 18 seconds. At the first size `compare` takes about 20 seconds, since the old lookup tries every road for each report.

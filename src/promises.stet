@@ -192,8 +192,8 @@ pub proof fn no_crew_is_sent_beyond_its_reach(
   }
 }
 
-// A reporter's word isn't overruled: if the named street is within reach and all of it is one
-// owner's, nobody else is sent. This doesn't use `sight`, so it would fail if a name were missed.
+// Rule 4, for names. If the named street is within reach and all of it is one owner's, nobody else
+// is sent. This doesn't use `sight`, so it would fail if a name were missed.
 pub proof fn no_crew_is_sent_to_anothers_named_street(
   segments: [Segment],
   named: Segment,
