@@ -1,23 +1,21 @@
 # Notes
 
 ## Open questions
-- **May a street name settle a close call?** SPEC.md says that such a report *always* goes to review, so it doesn't. The reviewer is shown which road the report named.
-- **May a rounded split move a report into or out of review, or off the network?** Positions are whole centimeters, so a split between two of them bends a slanting road slightly. A report within 4 cm of a limit may then cross it. For one, a report at (50, 25.56) is assigned to a road of no width from (0, 0) to (100, 1.1), and is off the network once that's split at (50.4, 0.5544). We take rule 1 to mean that such a split never moves a report from one owner to another, and so a `--margin` below 2 cm counts as 2 cm. A finer grid would make this rarer, but not rule it out.
-- **Should a stretch's pavement end square?** Half the width is taken off in every direction, so a stretch has round ends that reach past where it stops. Where a State road of 30 m becomes a City road of 6 m, a report 10 m into the City's part and 4 m off its edge is assigned to the State, at 0.00 m. A report on the City's pavement never is. With square ends it would be the City's, but they'd leave a wedge uncovered where two stretches meet at a bend.
-- **Should "12 Mill Lane" or "Mill" name Mill Lane?** They don't, so such a report is decided by its position alone. Looser matching would send more reports to review.
-- **What should a bridge change?** A map point has no height, so a report on a deck above another owner's road goes to review. A phone's position is also poor there, so "nearly as close" is wider beside a bridge.
-- **How near is "nearly as close", and how far is "off the network"?** SPEC.md gives no numbers. They are options, and the defaults are guesses that the city should check.
-- **What if a report is equally far from two owners' roads, and out of reach of both?** It's off the network, and isn't reviewed.
-- **Which crew did the old lookup call for a road with several owners?** SPEC.md only says that it picks a road. We take the owner at that road's midpoint.
+- **Which report is `'=1` in a decisions file?** `assign` prints that for the id `=1`, so it always means `=1`, and the id `'=1` has to be written `''=1`, as `assign` prints it. Falling back on the id as it's written would let a report that's added later take an earlier one's answer, against rule 10.
+- **May an id be used again on another day?** The decisions file knows a report only by its id, so an old answer would apply to the new report, or be a bad row. We take it that ids aren't reused.
 
 ## Rules that must always hold
-1. Splitting a straight road at a point along it never changes who is responsible for a report. (For a split that has to be rounded, see above.)
-2. A report that's nearly as close to two owners' roads always goes to review.
+1. Splitting a straight road at a point along it never changes who is responsible for a report. A split that's rounded to a centimeter may move a report that's right at a limit into or out of review, or across the reach, but never between owners.
+2. A report that's nearly as close to two owners' roads always goes to review, whatever street it names, unless both roads are out of reach.
 3. Every report is assigned once, sent to review or marked off the network.
-4. A crew is only sent a report if it maintains the nearest road, and that road is within reach. It's never sent one that names a street within reach that's all another owner's.
+4. A crew is only sent a report if it maintains the nearest road, and that road is within reach. It's never sent one that names a street within reach that's all another owner's. The only exception is that a reviewer may give a report in review to any owner that its review lists.
 5. A report that's plainly on one owner's road goes to that owner.
 6. A report is listed as sent to the wrong crew exactly when it's assigned to one owner and the old lookup chose another.
 7. An assigned report is shown with the nearest road and its distance. A reviewer is shown every road that's nearly as close, and its owner.
+8. Every report is in exactly one row of `dispatch`'s full list. A job holds only reports that were assigned to its owner, or that a reviewer gave to that owner from among those listed.
+9. No report is farther than the radius from its job, and no two jobs of one owner are within the radius of each other.
+10. Adding reports to the end of the reports file never moves an earlier report to another job.
+11. What `assign` printed always works as the decisions file, untouched or with blank owners filled in, even where it guarded a cell with a '.
 
 ## Other rules
 - One bad row refuses its whole file, with the line number, and nothing is assigned. That includes a repeated report id, a stretch that doesn't start where its road's last one ended, and a roads file with no roads.
@@ -26,11 +24,22 @@
 - Positions and widths are rounded to a centimeter, and may be up to 10,000 km. Distances, and half of a road's width, are rounded down.
 - Owners and ids are compared exactly, apart from spaces of any kind around them, so "City" and "city" are two owners.
 - Street names ignore case, extra spaces and the shape of an apostrophe. A period counts as a space, initials in a row are one word ("M.L.K." is "MLK"), and a last word of St, Rd, Ave, Av, Ln, Dr, Blvd or Hwy is spelled out. A name that matches no road within reach is ignored.
+- A street is only named by its whole name, so "12 Mill Lane" and "Mill" name no street.
+- A stretch's pavement has round ends, which reach half a width past where it stops.
+- A `--margin` below 2 cm counts as 2 cm, which keeps rule 1 for a rounded split.
+- A map point has no height, so a report on a deck above another owner's road goes to review.
 - A report is beside a bridge if any bridge, whoever owns it, is at most both margins farther than the nearest road.
 - A rival road counts even if it's just out of reach, as long as the nearest road isn't.
 - A named street's closest part includes whatever of it is within the margin of its closest point, and within reach.
 - A review lists each owner's part of a road once, nearest first, or twice if only some of it has the named street's name. Its reason is "names another owner's street" if no other owner is nearly as close, or else "at a bridge" beside one, or else "the road changes owner" if those owners are all on the nearest road.
 - Among equally near roads, the named one is shown first, and then they go by id, owner and street.
-- The old lookup's midpoint is halfway along the bent centerline. It ignores street names and always picks a road. Ties go to the earlier stretch, and to the earlier road, though it works in floats, whose rounding may settle a tie between bent roads.
+- The old lookup's midpoint is halfway along the bent centerline. It ignores street names and always picks a road, and the crew that it called is the owner at that road's midpoint. Ties go to the earlier stretch, and to the earlier road, though it works in floats, whose rounding may settle a tie between bent roads.
 - Another road of the right owner counts as the right crew. A report that's set aside or off the network isn't counted as a wrong crew, whoever was sent.
-- `assign` puts a ' before a cell that a spreadsheet would run as a formula, and before such a part after a comma or semicolon.
+- `assign` and `dispatch` put a ' before a cell that a spreadsheet would run as a formula, and before such a part after a comma or semicolon.
+- In the decisions file, a ' is only taken off where `assign` would have put it, so `'007` and `'tis` are read as they're written. An owner may also be written as it is in the roads file, and that reading is tried first.
+- A decisions row is ignored if its owner is blank or its report isn't in the reports file. It changes nothing if it repeats an answer, or names an assigned report's own owner. Any other row that doesn't settle a review is bad, even if `--owner` asks for someone else's jobs.
+- A decisions row is also bad if two of its lines each look like an answer, with a whole row's commas and a known report or owner, since a stray quote must have joined them. A file with just `assign`'s columns is let off, for rule 11.
+- A decided report's road is its owner's first candidate in the review.
+- In the order of the reports file, each report that has an owner joins that owner's nearest job so far, if it's at most `--radius` away, or else starts one. A tie goes to the earlier job. A job has its first report's position, road and street.
+- Jobs are listed by owner, then most reports first, then the earlier job. Reviews follow, and then reports off the network, each alone and in the file's order.
+- `--owner` is compared like any owner. One that owns a road but has no jobs gets just the header.
