@@ -20,6 +20,9 @@ fn cross(origin: Point, a: Point, b: Point) -> Int {
   (a.x - origin.x) * (b.y - origin.y) - (a.y - origin.y) * (b.x - origin.x)
 }
 
+// The exact distance between two points, rounded down to a centimeter.
+pub fn Point.distance(self, other: Point) -> Int { dot(self, other, other).isqrt() }
+
 // The square of the distance to the line's nearest point, rounded down.
 fn Line.squared_distance(self, point: Point) -> Int {
   claim never panics

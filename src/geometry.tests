@@ -10,12 +10,14 @@ expect Line { start: at(1, 1), end: at(1, 1) }.distance(at(4, 5)) == 5
 
 test "a distance is rounded down" {
   expect Line { start: at(0, 0), end: at(10, 10) }.distance(at(0, 7)) == 4  // It's 4.95.
+  expect at(1, 1).distance(at(-6, 8)) == 9                                  // It's 9.90.
 }
 
 test "the map's far corners don't overflow" {
   (low, high) = (-1_000_000_000, 1_000_000_000)
   expect Line { start: at(low, low), end: at(high, high) }.distance(at(low, high)) == 1_414_213_562
   expect Line { start: at(low, low), end: at(low, low) }.distance(at(high, high)) == 2_828_427_124
+  expect at(low, low).distance(at(high, high)) == 2_828_427_124
 }
 
 test "it agrees with projecting onto the line in floats" (line: Line, point: Point) {
