@@ -4,6 +4,7 @@ import io
 import system
 import ./assignments
 import ./comparison
+import ./dispatch
 import ./meters { Meters }
 import ./network
 import ./reports { Report }
@@ -14,10 +15,11 @@ import ./verdicts { Limits, Verdict }
 
 // Works out whose road each pothole report is on.
 type Command =
-  | assign(Inputs)             // print each report's owner, as CSV
-  | compare(Inputs)            // list the reports that the midpoint lookup sent to the wrong crew
-  | town_roads(TownRoads)      // print a made-up town's roads file
-  | town_reports(TownReports)  // print a reports file for that town
+  | assign(Inputs)              // print each report's owner, as CSV
+  | dispatch(Inputs, Dispatch)  // print each crew's jobs, as CSV
+  | compare(Inputs)             // list the reports that the midpoint lookup sent to the wrong crew
+  | town_roads(TownRoads)       // print a made-up town's roads file
+  | town_reports(TownReports)   // print a reports file for that town
 
 type Distance = Meters where 0 <= it <= 10_000_000
 
@@ -27,6 +29,10 @@ data Inputs {
   reach: Distance = 25,         // a report farther than this from any pavement is off the network
   margin: Distance = 3,         // review if another owner's road is at most this (or 2 cm) farther
   bridge_margin: Distance = 5,  // add this to the margin beside a bridge
+}
+
+data Dispatch {
+  radius: Distance = 10,  // a report joins its owner's nearest job, if that's at most this far away
 }
 
 data TownRoads {
@@ -48,6 +54,8 @@ Inputs is cli.Cli {
   margin as "--margin METERS",
   bridge_margin as "--bridge-margin METERS"
 }
+
+Dispatch is cli.Cli { radius as "--radius METERS" }
 
 data Failure { exit_code: u8, message: Text }
 
@@ -77,6 +85,12 @@ fn assign(inputs: Inputs) -> Text {
   assignments.to_csv(filed, inputs.route(map, filed))
 }
 
+fn list_jobs(inputs: Inputs, options: Dispatch) -> Text {
+  (map, filed) = inputs.load()
+  outcomes = inputs.route(map, filed)
+  dispatch.to_csv(dispatch.full_list(filed, outcomes, options.radius.units), filed, outcomes)
+}
+
 fn compare(inputs: Inputs) -> Text {
   (map, filed) = inputs.load()
   sent = comparison.old_choices(map, filed)
@@ -86,6 +100,7 @@ fn compare(inputs: Inputs) -> Text {
 fn run(command: Command, print: fn([u8]) fails io.Error) {
   match command {
     :assign(inputs) => print(assign(inputs))
+    :dispatch(inputs, options) => print(list_jobs(inputs, options))
     :compare(inputs) => print(compare(inputs))
     :town_roads(options) => town.write_roads(options.side, part => print(part))
     :town_reports(options) =>

@@ -33,6 +33,10 @@ pub table Doubt | explanation: Str {
 
 pub type Verdict = assigned(Sighting) | review(Doubt, candidates: List<Sighting>) | off_network
 
+pub fn Verdict.owner(self) -> Str? {
+  if self is :assigned(nearest) { nearest.stretch.owner } else { none }
+}
+
 pub spec fn Verdict.is_assigned_to(self, owner: Text) -> Bool {
   self is :assigned(nearest) and nearest.stretch.owner == owner
 }

@@ -1,0 +1,128 @@
+// These tests run the real main's `dispatch` on a simulated machine.
+import server/scenarios { CommandResult, run_command, write_file }
+import ./main
+
+const roads_file = """
+  road,street,owner,width,bridge,centerline
+  R1,Mill Lane,City,8,no,"LINESTRING (0 100, 200 100)"
+  R1,Mill Lane,County,8,no,"LINESTRING (200 100, 400 100)"
+  R2,Ash Avenue,City,8,no,"LINESTRING (50 0, 50 200)"
+  R3,Bypass,State,20,yes,"LINESTRING (120 0, 120 200)"
+  R4,Depot Lane,Port,4,no,"LINESTRING (300 110, 400 110)"
+  """
+
+const header_line = "status,owner,road,street,x,y,count,reports\n"
+
+fn with_reports(reports_file: Str, scene: fn()) {
+  scenarios.run(
+    main.main,
+    autostart: false,
+    files: [("roads", roads_file), ("reports", reports_file)],
+    scene,
+  )
+}
+
+test "jobs come first, by owner and size, and then reviews and reports off the network"
+    with scenarios {
+  reports_file = """
+    report,x,y,street
+    P1,900,900,
+    P2,350,109,
+    P3,350,100,
+    P4,20,101.5,Mill Ln
+    P5,200,100,
+    P6,44,100,
+    P7,50,106,
+    P8,192,100,
+    P9,200,100,
+    P10,70,100,
+    """
+  with_reports(reports_file, () => {
+    expect run_command("dispatch roads reports") == CommandResult {
+      stdout: """
+        status,owner,road,street,x,y,count,reports
+        job,City,R1,Mill Lane,44.00,100.00,2,P6 and P7
+        job,City,R1,Mill Lane,20.00,101.50,1,P4
+        job,City,R1,Mill Lane,192.00,100.00,1,P8
+        job,City,R1,Mill Lane,70.00,100.00,1,P10
+        job,County,R1,Mill Lane,350.00,100.00,1,P3
+        job,Port,R4,Depot Lane,350.00,109.00,1,P2
+        review,,,,200.00,100.00,1,P5
+        review,,,,200.00,100.00,1,P9
+        off-network,,,,900.00,900.00,1,P1
+
+        """,
+    }
+  })
+}
+
+test "a report joins the nearest job within 10 m, or the earlier of two" with scenarios {
+  reports_file = """
+    report,x,y,street
+    P1,10,100,
+    P2,20,100,
+    P3,20.01,100,
+    P4,16,100,
+    P5,20,100.4,
+    P6,50,20,
+    P7,50,36,
+    P8,50,28,
+    P9,50.4,10,
+    """
+  with_reports(reports_file, () => {
+    expect run_command("dispatch roads reports") == CommandResult {
+      stdout: """
+        status,owner,road,street,x,y,count,reports
+        job,City,R1,Mill Lane,20.01,100.00,3,P3 and P4 and P5
+        job,City,R2,Ash Avenue,50.00,20.00,3,P6 and P8 and P9
+        job,City,R1,Mill Lane,10.00,100.00,2,P1 and P2
+        job,City,R2,Ash Avenue,50.00,36.00,1,P7
+
+        """,
+    }
+  })
+}
+
+test "the radius is an option, beside those of assign" with scenarios {
+  with_reports("report,x,y,street\nP1,10,100,\nP2,30,105,", () => {
+    expect run_command("dispatch roads reports --radius {each("20.61", "10000000")}").stdout
+      == "{header_line}job,City,R1,Mill Lane,10.00,100.00,2,P1 and P2\n"
+    expect run_command("dispatch roads reports --radius {each("0", "20.6")}").stdout
+      .ends_with(",1,P2\n")
+    expect run_command("dispatch roads reports --reach 0.5").stdout.contains("\noff-network,")
+  })
+}
+
+test "a bad radius exits with 2, and assign doesn't take one" with scenarios {
+  with_reports("report,x,y,street\n", () => {
+    expect run_command(
+      "dispatch roads reports --radius={each("-1", "10000000.01", "far")}"
+    ).exit_code == 2
+    expect run_command("assign roads reports --radius 1").exit_code == 2
+  })
+}
+
+test "a day with no reports has just the header" with scenarios {
+  with_reports("report,x,y,street\n", () => {
+    expect run_command("dispatch roads reports") == CommandResult { stdout: header_line }
+  })
+}
+
+test "owners go by character codes, and cells are guarded" with scenarios {
+  with_reports("report,x,y,street\n=1,20,100,\n=2,350,100,\n=3,350,110,\n=4,120,-1.5,", () => {
+    write_file(
+      "roads",
+      roads_file.replace("City", "Évry").replace("County", "county").replace("Port", "@Port"),
+    )
+    expect run_command("dispatch roads reports") == CommandResult {
+      stdout: """
+        status,owner,road,street,x,y,count,reports
+        "job","'@Port","R4","Depot Lane","350.00","110.00","1","'=3"
+        "job","State","R3","Bypass","120.00","-1.50","1","'=4"
+        "job","county","R1","Mill Lane","350.00","100.00","1","'=2"
+        "job","Évry","R1","Mill Lane","20.00","100.00","1","'=1"
+
+        """,
+    }
+  })
+}
