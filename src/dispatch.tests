@@ -126,3 +126,101 @@ test "owners go by character codes, and cells are guarded" with scenarios {
     }
   })
 }
+
+// P2 and P8 are assigned, P6 is off the network, and the rest are in review.
+const days_reports = """
+  report,x,y,street
+  P1,120,100,
+  P2,192,100,
+  P3,200,100,
+  P4,201,100,
+  P5,121,101,
+  P6,900,900,
+  P7,350,100,Depot Lane
+  P8,210,100,
+  """
+
+fn run_with_decisions(decisions: Str, options: Str = "") -> CommandResult {
+  write_file("decisions", decisions)
+  run_command("dispatch roads reports --decisions decisions {options}")
+}
+
+test "a reviewer's answer makes a report part of a job" with scenarios {
+  decisions = """
+    report,status,owner,road,street,meters,reason,candidates
+    P1,review,State,,,,at a bridge,"City (R1 Mill Lane, 0.00 m) or State (R3 Bypass, 0.00 m)"
+    P2,assigned,City,R1,Mill Lane,0.00,,
+    P3,review,City,,,,the road changes owner,"City (R1 Mill Lane, 0.00 m) or County (R1 Mill Lane, 0.00 m)"
+    P4,review,County,,,,the road changes owner,"City (R1 Mill Lane, 0.00 m) or County (R1 Mill Lane, 0.00 m)"
+    P5,review,,,,,at a bridge,"City (R1 Mill Lane, 0.00 m) or State (R3 Bypass, 0.00 m)"
+    P6,off-network,,,,,,
+    P7,review,Port,,,,names another owner's street,"County (R1 Mill Lane, 0.00 m) or Port (R4 Depot Lane, 8.00 m, named)"
+    P8,assigned,County,R1,Mill Lane,0.00,,
+    """
+  with_reports(days_reports, () => {
+    expect run_with_decisions(decisions) == CommandResult {
+      stdout: """
+        status,owner,road,street,x,y,count,reports
+        job,City,R1,Mill Lane,192.00,100.00,2,P2 and P3
+        job,County,R1,Mill Lane,201.00,100.00,2,P4 and P8
+        job,Port,R4,Depot Lane,350.00,100.00,1,P7
+        job,State,R3,Bypass,120.00,100.00,1,P1
+        review,,,,121.00,101.00,1,P5
+        off-network,,,,900.00,900.00,1,P6
+
+        """,
+    }
+  })
+}
+
+test "a decided report is on its owner's first candidate" with scenarios {
+  with_reports("report,x,y,street\nP1,52,105,", () => {
+    write_file("roads", "{roads_file}\nR5,,Parks,2,,\"LINESTRING (52 105, 52 150)\"")
+    expect run_with_decisions("report,owner\nP1,City").stdout
+      == "{header_line}job,City,R2,Ash Avenue,52.00,105.00,1,P1\n"
+  })
+}
+
+test "blank owners, other days' reports and repeats change nothing" with scenarios {
+  with_reports(days_reports, () => {
+    more = each("P1,", "P6,\u{a0}", "P99,Water", ",City", "p1,City", " P1 , State ", "P2,City")
+    expected = run_with_decisions("report,owner\nP1,State")
+    expect expected.exit_code == 0
+    expect run_with_decisions("report,owner\nP1,State\n{more}") == expected
+  })
+}
+
+test "the first bad decision is named, and no list is printed" with scenarios {
+  (rows, problem) = each(
+    (
+      "P3,County\nP1,County",
+      "line 3: report P1 can't go to County, since its review doesn't list that owner",
+    ),
+    ("P1,city\nP3", "line 2: report P1 can't go to city, since its review doesn't list that owner"),
+    (
+      "P8,County\nP6,\nP2,County\nP6,City",
+      "line 4: report P2 can't go to County, since it's assigned to City",
+    ),
+    (
+      "P1,State\nP3,City\nP1,State\nP1,City",
+      "line 5: report P1 can't go to City, since an earlier row gave it to State",
+    ),
+    ("\nP6,City", "line 3: report P6 can't go to City, since it's off the network"),
+  )
+
+  with_reports(days_reports, () => {
+    expect run_with_decisions("report,owner\n{rows}\n")
+      == CommandResult { exit_code: 1, stderr: "potholes: decisions: {problem}\n" }
+  })
+}
+
+test "a decisions file has to be there, and have its columns" with scenarios {
+  with_reports(days_reports, () => {
+    expect run_command("dispatch roads reports --decisions x")
+      == CommandResult { exit_code: 2, stderr: "potholes: \"x\": no such file or folder\n" }
+    expect run_with_decisions("report,crew\nP1,City") == CommandResult {
+      exit_code: 1,
+      stderr: "potholes: decisions: line 1: the header has no column named owner\n",
+    }
+  })
+}

@@ -4,6 +4,7 @@ import io
 import system
 import ./assignments
 import ./comparison
+import ./decisions
 import ./dispatch
 import ./meters { Meters }
 import ./network
@@ -32,6 +33,7 @@ data Inputs {
 }
 
 data Dispatch {
+  decisions: cli.File?,   // reviewers' answers, as CSV with the columns report and owner
   radius: Distance = 10,  // a report joins its owner's nearest job, if that's at most this far away
 }
 
@@ -55,7 +57,7 @@ Inputs is cli.Cli {
   bridge_margin as "--bridge-margin METERS"
 }
 
-Dispatch is cli.Cli { radius as "--radius METERS" }
+Dispatch is cli.Cli { decisions as "--decisions FILE", radius as "--radius METERS" }
 
 data Failure { exit_code: u8, message: Text }
 
@@ -87,7 +89,11 @@ fn assign(inputs: Inputs) -> Text {
 
 fn list_jobs(inputs: Inputs, options: Dispatch) -> Text {
   (map, filed) = inputs.load()
-  outcomes = inputs.route(map, filed)
+  var outcomes = inputs.route(map, filed)
+  if options.decisions is some(file) {
+    outcomes = load(file, text => decisions.apply(text, filed, outcomes))
+  }
+
   dispatch.to_csv(dispatch.full_list(filed, outcomes, options.radius.units), filed, outcomes)
 }
 
