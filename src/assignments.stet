@@ -53,3 +53,22 @@ pub fn to_csv(filed: [Report], outcomes: [Verdict]) -> Text {
   for i, report in filed { writer.write_row(row(report, outcomes[i])) }
   writer.take_text()
 }
+
+// Takes off the ' marks that `to_csv` guards a cell with. A ' that it wouldn't have written, as in
+// '007, is part of the text, though `unescape_formula` would take that off too.
+pub fn unguard(cell: Str) -> Text {
+  plain = csv.unescape_formula(cell)
+  if plain == cell { return plain }
+
+  var writer = csv.Writer.for_people(',')
+  writer.write_row([plain])
+  written = csv.rows(writer.take_text(), ',') catch _ { panic("a written row can be read") }
+  if written[0][0] == cell { plain } else { cell }
+}
+
+expect unguard("'=1") == "=1" and unguard("''=1") == "'=1" and unguard("a,'@b") == "a,@b"
+
+test "a cell that wasn't guarded is left as it is" {
+  cell = each("", "P1", "=1", "'", "'tis", "'007", "'-5")
+  expect unguard(cell) == cell
+}

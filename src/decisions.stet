@@ -1,4 +1,5 @@
 // Reads the reviewers' answers, and settles the reviews that they answer.
+import ./assignments { unguard }
 import ./reports { Report }
 import ./rows
 import ./verdicts { Sighting, Verdict }
@@ -31,6 +32,17 @@ fn give(verdict: Verdict, so_far: Verdict, owner: Str) -> Sighting {
   }
 }
 
+// An owner's cell may be guarded, if `assign` printed it, or be just as a reviewer typed it.
+fn read_owner(cell: Str, verdict: Verdict) -> Text {
+  is_exact = match verdict {
+    :assigned(on) => on.stretch.owner == cell
+    :review(_, listed) => listed.any(each => each.stretch.owner == cell)
+    :off_network => false
+  }
+
+  if is_exact { cell } else { unguard(cell) }
+}
+
 // Returns the verdicts, with each review that's answered turned into an assignment.
 pub fn apply(text: Str, filed: [Report], outcomes: [Verdict]) -> List<Verdict> {
   require filed.size == outcomes.size
@@ -40,8 +52,10 @@ pub fn apply(text: Str, filed: [Report], outcomes: [Verdict]) -> List<Verdict> {
 
   var settled = copy outcomes
   rows.each_row(text, columns, row => {
-    (id, owner) = (row.cell("report"), row.cell("owner"))
-    if owner != "" and positions.get(id) is some(i) {
+    // An id has just one reading. With two, a new report could take an earlier one's answer.
+    id = unguard(row.cell("report"))
+    if row.cell("owner") != "" and positions.get(id) is some(i) {
+      owner = read_owner(row.cell("owner"), outcomes[i])
       road = give(outcomes[i], settled[i], owner) catch refusal {
         fail row.error("report {id} can't go to {owner}, since {refusal.explanation()}")
       }

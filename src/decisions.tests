@@ -1,0 +1,71 @@
+import csv
+import random
+import unicode
+import ./assignments
+import ./geometry { at }
+import ./roads { Stretch }
+
+fn on_road_of(owner: Str, street: Str = "") -> Sighting {
+  stretch = Stretch { road: "R1", street, street_key: "", owner, width: 0, is_bridge: false }
+  Sighting { stretch: Frozen.of(stretch), gap: 0, is_named: false }
+}
+
+fn review_of(owners: [Str]) -> Verdict {
+  :review(:handover, owners.map(owner => on_road_of(owner)))
+}
+
+// The owners that these reports end up with, if each is in a review between the same owners.
+fn decide(text: Str, ids: [Str], owners: [Str] = ["City", "State"]) -> List<Text> {
+  filed = ids.map(id => Report { id, point: at(0, 0) })
+  apply(text, filed, ids.map(_ => review_of(owners))).map(verdict => "{verdict.owner() else ""}")
+}
+
+test "a guarded id means the same report, whichever others there are" {
+  expect decide("report,owner\n'=1,City", ["'=1"]) == [""]
+  expect decide("report,owner\n'=1,City", ["'=1", "=1"]) == ["", "City"]
+  expect decide("report,owner\n=1,City\n''=1,State", ["'=1", "=1"]) == ["State", "City"]
+  expect decide("report,owner\n'007,City", ["007", "'007"]) == ["", "City"]
+}
+
+test "an owner may be guarded, or be as it is in the roads file" {
+  expect decide("report,owner\nP1,{each("@Port", "'@Port")}", ["P1"], ["City", "@Port"])
+    == ["@Port"]
+  expect decide("report,owner\nP1,'@Port", ["P1"], ["@Port", "'@Port"]) == ["'@Port"]
+}
+
+// A name that the files could hold, made of what guards and quotes react to.
+fn awkward_name(edit rng: random.Rng) -> Text {
+  parts: [Str] = ["'", "'", "=", "-", "+", "@", ",", ";", "\"", " ", "\t", "\n", "\r", "1", "a"]
+  loop {
+    name = List.filled_by(rng.between(1, 5), _ => parts[rng.below(parts.size)]).join("")
+    if unicode.trim(name) == name { return name }
+  }
+}
+
+// Rule 11.
+test "what assign printed works, untouched or with owners filled in" (seed: u32) {
+  var rng = random.new(seed)
+  filed = Set.of(List.filled_by(100, _ => awkward_name(edit rng)))
+    .map(id => Report { id, point: at(0, 0) })
+  outcomes: List<Verdict> = filed.map(_ => match rng.below(3) {
+    0 => :assigned(on_road_of(awkward_name(edit rng), awkward_name(edit rng)))
+    1 => review_of([awkward_name(edit rng), awkward_name(edit rng)])
+    else => :off_network
+  })
+
+  printed = assignments.to_csv(filed, outcomes)
+  expect apply(printed, filed, outcomes) == outcomes
+
+  var lines = csv.rows(printed, ','), expected = copy outcomes
+  for i, verdict in outcomes {
+    if verdict is :review(_, listed) {
+      chosen = listed[rng.below(listed.size)]
+      lines[i + 1][2] = chosen.stretch.owner
+      expected[i] = :assigned(chosen)
+    }
+  }
+
+  var writer = csv.Writer.for_programs(',')
+  for line in lines { writer.write_row(line) }
+  expect apply(writer.take_text(), filed, outcomes) == expected
+}
