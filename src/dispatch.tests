@@ -224,3 +224,45 @@ test "a decisions file has to be there, and have its columns" with scenarios {
     }
   })
 }
+
+test "a crew gets just its own jobs" with scenarios {
+  decisions = """
+    Owner,by,Report
+    Water,desk,P99
+    ,desk,P5
+    City,desk,P5
+    City,desk,P1
+    City,desk,P3
+    City,desk,P1
+    ,desk,P3
+    County,desk,P4
+    """
+  with_reports(days_reports, () => {
+    expect run_with_decisions(decisions, "--owner City --radius 2") == CommandResult {
+      stdout: """
+        status,owner,road,street,x,y,count,reports
+        job,City,R1,Mill Lane,120.00,100.00,2,P1 and P5
+        job,City,R1,Mill Lane,192.00,100.00,1,P2
+        job,City,R1,Mill Lane,200.00,100.00,1,P3
+
+        """,
+    }
+  })
+}
+
+test "--owner has to own a road, but needn't have a job" with scenarios {
+  with_reports(days_reports, () => {
+    expect run_command("dispatch roads reports --owner city")
+      == CommandResult { exit_code: 2, stderr: "potholes: roads: no road's owner is city\n" }
+    expect run_command("dispatch roads reports --owner=").exit_code == 2
+    expect run_command("dispatch roads reports --owner {each("Port", "Port\u{a0}")}")
+      == CommandResult { stdout: header_line }
+  })
+}
+
+test "a bad decision stops every crew's list" with scenarios {
+  with_reports(days_reports, () => {
+    result = run_with_decisions("report,owner\nP6,City", "--owner County")
+    expect result.exit_code == 1 and result.stdout == ""
+  })
+}

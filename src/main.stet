@@ -2,6 +2,7 @@
 import cli
 import io
 import system
+import unicode
 import ./assignments
 import ./comparison
 import ./decisions
@@ -35,6 +36,7 @@ data Inputs {
 data Dispatch {
   decisions: cli.File?,   // reviewers' answers, as CSV with the columns report and owner
   radius: Distance = 10,  // a report joins its owner's nearest job, if that's at most this far away
+  owner: Text?,           // print only this owner's jobs
 }
 
 data TownRoads {
@@ -57,7 +59,9 @@ Inputs is cli.Cli {
   bridge_margin as "--bridge-margin METERS"
 }
 
-Dispatch is cli.Cli { decisions as "--decisions FILE", radius as "--radius METERS" }
+Dispatch is cli.Cli {
+  decisions as "--decisions FILE", radius as "--radius METERS", owner as "--owner NAME"
+}
 
 data Failure { exit_code: u8, message: Text }
 
@@ -89,12 +93,22 @@ fn assign(inputs: Inputs) -> Text {
 
 fn list_jobs(inputs: Inputs, options: Dispatch) -> Text {
   (map, filed) = inputs.load()
+  crew = options.owner.map(name => unicode.trim(name))
+  if crew is some(name) and not roads.owners(map).has(name) {
+    fail Failure { exit_code: 2, message: "{inputs.roads}: no road's owner is {name}" }
+  }
+
   var outcomes = inputs.route(map, filed)
   if options.decisions is some(file) {
     outcomes = load(file, text => decisions.apply(text, filed, outcomes))
   }
 
-  dispatch.to_csv(dispatch.full_list(filed, outcomes, options.radius.units), filed, outcomes)
+  var entries = dispatch.full_list(filed, outcomes, options.radius.units)
+  if crew is not none {
+    entries.retain(entry => outcomes[entry.first].owner() == crew)
+  }
+
+  dispatch.to_csv(entries, filed, outcomes)
 }
 
 fn compare(inputs: Inputs) -> Text {

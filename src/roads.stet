@@ -30,6 +30,15 @@ pub data Road { segments: List<Segment> } where segments.size > 0
 
 pub type Roads = List<Road> where it.size > 0
 
+pub fn owners(map: [Road]) -> Set<Str> {
+  var found = Set<Str>()
+  for road in map {
+    for segment in road.segments { found.add(segment.stretch.owner) }
+  }
+
+  found
+}
+
 pub fn Road.centerline(self) -> Centerline {
   // The old lookup names a segment by its position, so no point may be dropped or added.
   claim result.size == @segments.size + 1 and result[0] == @segments[0].line.start
