@@ -4,7 +4,7 @@ import ./meters
 import ./reports { Report }
 import ./verdicts { Sighting, Verdict }
 
-const header: List<Text> = [
+pub const header: List<Text> = [
   "report", "status", "owner", "road", "street", "meters", "reason", "candidates",
 ]
 

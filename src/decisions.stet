@@ -1,4 +1,5 @@
 // Reads the reviewers' answers, and settles the reviews that they answer.
+import unicode
 import ./assignments { unguard }
 import ./reports { Report }
 import ./rows
@@ -43,8 +44,9 @@ fn read_owner(cell: Str, verdict: Verdict) -> Text {
   if is_exact { cell } else { unguard(cell) }
 }
 
-// Returns the verdicts, with each review that's answered turned into an assignment.
-pub fn apply(text: Str, filed: [Report], outcomes: [Verdict]) -> List<Verdict> {
+// Returns the verdicts, with each review that's answered turned into an assignment. `owners` are
+// all of those on the map.
+pub fn apply(text: Str, owners: Set<Str>, filed: [Report], outcomes: [Verdict]) -> List<Verdict> {
   require filed.size == outcomes.size
 
   var positions = Map<Str, Size>()
@@ -52,6 +54,14 @@ pub fn apply(text: Str, filed: [Report], outcomes: [Verdict]) -> List<Verdict> {
 
   var settled = copy outcomes
   rows.each_row(text, columns, row => {
+    // What `assign` printed is properly quoted, and has to be read whatever its names look like.
+    if row.names != assignments.header {
+      row.refuse_if_joined(parts => parts.any(part => {
+        name = unicode.trim(part)
+        positions.has(name) or owners.has(name)
+      }))
+    }
+
     // An id has just one reading. With two, a new report could take an earlier one's answer.
     id = unguard(row.cell("report"))
     if row.cell("owner") != "" and positions.get(id) is some(i) {

@@ -4,6 +4,7 @@ import unicode
 import ./assignments
 import ./geometry { at }
 import ./roads { Stretch }
+import ./rows { BadInput }
 
 fn on_road_of(owner: Str, street: Str = "") -> Sighting {
   stretch = Stretch { road: "R1", street, street_key: "", owner, width: 0, is_bridge: false }
@@ -17,7 +18,8 @@ fn review_of(owners: [Str]) -> Verdict {
 // The owners that these reports end up with, if each is in a review between the same owners.
 fn decide(text: Str, ids: [Str], owners: [Str] = ["City", "State"]) -> List<Text> {
   filed = ids.map(id => Report { id, point: at(0, 0) })
-  apply(text, filed, ids.map(_ => review_of(owners))).map(verdict => "{verdict.owner() else ""}")
+  apply(text, Set.of(owners), filed, ids.map(_ => review_of(owners)))
+    .map(verdict => "{verdict.owner() else ""}")
 }
 
 test "a guarded id means the same report, whichever others there are" {
@@ -31,6 +33,29 @@ test "an owner may be guarded, or be as it is in the roads file" {
   expect decide("report,owner\nP1,{each("@Port", "'@Port")}", ["P1"], ["City", "@Port"])
     == ["@Port"]
   expect decide("report,owner\nP1,'@Port", ["P1"], ["@Port", "'@Port"]) == ["'@Port"]
+}
+
+// Read as CSV, the first of these would give P2 to the State, and the others would lose its answer.
+test "ditto marks don't join two answers into one" {
+  text = each(
+    "owner,by,report\nState,\",P0\nCity,\",P2",
+    "report,owner,by\nP1,State,\"\nP2,City,\"",
+    "report,owner\nP0,\"\nP2,City\nP1,\"",
+  )
+
+  expect decide(text, ["P1", "P2"]) fails BadInput {
+    line: 2,
+    message: "a stray quote joins this row to the rows below it",
+  }
+}
+
+test "a note may have several lines, and so may a name that assign printed" {
+  expect decide("report,owner,note\nP1,City,\"Rang them.\nYes, it's theirs, they say\"", ["P1"])
+    == ["City"]
+
+  filed: List<Report> = [Report { id: "P1", point: at(0, 0) }]
+  outcomes: List<Verdict> = [:assigned(on_road_of("City", "A,,,,,,,\nP1,,,,,,,"))]
+  expect apply(assignments.to_csv(filed, outcomes), Set(), filed, outcomes) == outcomes
 }
 
 // A name that the files could hold, made of what guards and quotes react to.
@@ -54,7 +79,7 @@ test "what assign printed works, untouched or with owners filled in" (seed: u32)
   })
 
   printed = assignments.to_csv(filed, outcomes)
-  expect apply(printed, filed, outcomes) == outcomes
+  expect apply(printed, Set(), filed, outcomes) == outcomes
 
   var lines = csv.rows(printed, ','), expected = copy outcomes
   for i, verdict in outcomes {
@@ -67,5 +92,5 @@ test "what assign printed works, untouched or with owners filled in" (seed: u32)
 
   var writer = csv.Writer.for_programs(',')
   for line in lines { writer.write_row(line) }
-  expect apply(writer.take_text(), filed, outcomes) == expected
+  expect apply(writer.take_text(), Set(), filed, outcomes) == expected
 }

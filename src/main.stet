@@ -100,7 +100,7 @@ fn list_jobs(inputs: Inputs, options: Dispatch) -> Text {
 
   var outcomes = inputs.route(map, filed)
   if options.decisions is some(file) {
-    outcomes = load(file, text => decisions.apply(text, filed, outcomes))
+    outcomes = load(file, text => decisions.apply(text, roads.owners(map), filed, outcomes))
   }
 
   var entries = dispatch.full_list(filed, outcomes, options.radius.units)

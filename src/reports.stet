@@ -10,27 +10,16 @@ pub const columns: [Str] = ["report", "x", "y", "street"]
 // `street_key` is from `street_names.key`, and is empty if the reporter named no street.
 pub data Report { id: Text, point: Point, street_key: Text = "" }
 
-// Two stray quotes, such as ditto marks, make one cell of the reports between them. A cell may
-// really have several lines, but those won't each have a whole row's commas, and an x and a y.
-fn holds_several_reports(cells: [Text]) -> Bool {
-  if not cells.any(cell => cell.has('\n')) { return false }
-
-  report_lines = cells.join(",").lines().count(line => {
-    parts = line.split(',').list()
-    parts.size >= cells.size and parts.count(part => unicode.trim(part).to_float() is not none) >= 2
-  })
-
-  report_lines > 1
+// Whether a line that's split at its commas has an x and a y.
+fn looks_like_report(parts: [Str]) -> Bool {
+  parts.count(part => unicode.trim(part).to_float() is not none) >= 2
 }
 
 // No two reports may have the same id, or one pothole could be sent to two crews.
 pub fn read(text: Str) -> List<Report> {
   var found = List<Report>(), ids = Set<Text>()
   rows.each_row(text, columns, row => {
-    if holds_several_reports(row.cells()) {
-      fail row.error("a stray quote joins this row to the rows below it")
-    }
-
+    row.refuse_if_joined(looks_like_report)
     id = row.required_cell("report")
     if not ids.add(id) { fail row.error("report {id} appears twice") }
 

@@ -4,7 +4,7 @@ import unicode
 
 pub data BadInput { line: Int, message: Text }
 
-pub type Row { reader: read csv.Reader, names: [Text] }
+pub type Row { reader: read csv.Reader, pub readonly names: [Text] }
 
 // The cell in one of the columns that `each_row` was given, without spaces around it.
 pub fn Row.cell(self, column: Str) -> Str {
@@ -18,8 +18,21 @@ pub fn Row.required_cell(self, column: Str) -> Str {
   cell
 }
 
-// Every cell as it was written, including those in other columns.
-pub fn Row.cells(self) -> [Text] { @reader.row }
+// Two stray quotes, such as ditto marks, make one cell of the rows between them. A cell may really
+// have several lines, but those won't each have a whole row's commas, and look like a row.
+pub fn Row.refuse_if_joined(self, looks_like_row: fn([Str]) -> Bool) {
+  cells = @reader.row
+  if not cells.any(cell => cell.has('\n')) { return }
+
+  row_lines = cells.join(",").lines().count(line => {
+    parts = line.split(',').list()
+    parts.size >= cells.size and looks_like_row(parts)
+  })
+
+  if row_lines > 1 {
+    fail @error("a stray quote joins this row to the rows below it")
+  }
+}
 
 pub fn Row.error(self, take message: Text) -> BadInput { BadInput { line: @reader.line, message } }
 
