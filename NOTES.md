@@ -35,7 +35,7 @@
 - Among equally near roads, the named one is shown first, and then they go by id, owner and street.
 - The old lookup's midpoint is halfway along the bent centerline. It ignores street names and always picks a road, and the crew that it called is the owner at that road's midpoint. Ties go to the earlier stretch, and to the earlier road, though it works in floats, whose rounding may settle a tie between bent roads.
 - Another road of the right owner counts as the right crew. A report that's set aside or off the network isn't counted as a wrong crew, whoever was sent.
-- `assign` and `dispatch` put a ' before a cell that a spreadsheet would run as a formula, and before such a part after a comma or semicolon.
+- `assign` and `dispatch` put a ' before a cell that a spreadsheet would run as a formula, and before such a part after a comma or semicolon. Every cell in such a row may be in quotes, as in one with a negative x or y.
 - In the decisions file, a ' is only taken off where `assign` would have put it, so `'007` and `'tis` are read as they're written. An owner may also be written as it is in the roads file, and that reading is tried first.
 - A decisions row is ignored if its owner is blank or its report isn't in the reports file. It changes nothing if it repeats an answer, or names an assigned report's own owner. Any other row that doesn't settle a review is bad, even if `--owner` asks for someone else's jobs.
 - A decisions row is also bad if two of its lines each look like an answer, with a whole row's commas and a known report or owner, since a stray quote must have joined them. A file with just `assign`'s columns is let off, for rule 11.

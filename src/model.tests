@@ -1,5 +1,6 @@
-// A slow, plain version of README.md's "How a report is decided", and tests that the real main
-// prints what it says. It works on the files' rows, and must not call the code that it checks.
+// A slow, plain version of README.md's rules for deciding a report and for making jobs, and tests
+// that the real main prints what it says. It works on the files' rows, and must not call the code
+// that it checks.
 import csv
 import random
 import unicode
@@ -173,5 +174,80 @@ test "compare lists what the plain version decides" (seed: u32) with scenarios {
     + section("Off the network", [], off)
   scenarios.run(main.main, autostart: false, () => {
     expect trial.run("compare") == CommandResult { stdout }
+  })
+}
+
+data Job { row: RoadRow, point: Point, ids: List<Text> }
+
+fn list_line(take start: List<Text>, point: Point, ids: [Text]) -> List<Text> {
+  place: List<Text> =
+    [point.x, point.y].map(it => (if it < 0 { "-" } else { "" }) + in_meters(it.abs()))
+  start + place + ["{ids.size}", ids.join(" and ")]
+}
+
+// The rows of the full list, when reviewers have given these owners to these reports.
+fn list_jobs(trial: Trial, given: Map<Text, Text>, radius: Int) -> List<List<Text>> {
+  var jobs = List<Job>(), reviews = List<List<Text>>(), off = List<List<Text>>()
+  for report in trial.filed {
+    row = match decide(trial.rows, report, trial.options) {
+      :assigned(nearest) => nearest.row
+      :review(_, listed) if given.has(report.id) =>
+        listed.filter(it => it.row.owner == given[report.id])[0].row
+      :review(_, _) => {
+        reviews.push(list_line(["review", "", "", ""], report.point, [report.id]))
+        continue
+      }
+      :off_network => {
+        off.push(list_line(["off-network", "", "", ""], report.point, [report.id]))
+        continue
+      }
+    }
+
+    var nearest: Int? = none, least = radius + 1
+    for i, job in jobs {
+      away = distance(job.point, job.point, report.point)
+      if job.row.owner == row.owner and away < least {
+        nearest = i
+        least = away
+      }
+    }
+
+    if nearest is some(i) {
+      jobs[i].ids.push(report.id)
+    } else {
+      jobs.push(Job { row, point: report.point, ids: [report.id] })
+    }
+  }
+
+  in_order = List.filled_by(jobs.size, i => (jobs[i].row.owner, -jobs[i].ids.size, i)).sorted()
+  in_order.map(((_, _, i)) => {
+    Job { row, point, ids } = jobs[i]
+    list_line(["job", row.owner, row.road, row.street], point, ids)
+  })
+    + reviews
+    + off
+}
+
+test "dispatch lists what the plain version does" (seed: u32) with scenarios {
+  trial = Trial(seed)
+  var rng = random.new(Int(seed) + 1), given = Map<Text, Text>(), answers = List<Text>()
+  for report in trial.filed {
+    if decide(trial.rows, report, trial.options) is :review(_, listed) and rng.chance(0.7) {
+      given[report.id] = listed[rng.below(listed.size)].row.owner
+      answers.push("{report.id},{given[report.id]}")
+    }
+  }
+
+  rng.shuffle(edit answers)
+  radius = [0, sketches.grid, 4 * sketches.grid, 3000][rng.below(4)]
+  expected = list_jobs(trial, given, radius)
+  owner = trial.rows[rng.below(trial.rows.size)].owner
+
+  scenarios.run(main.main, autostart: false, () => {
+    scenarios.write_file("decisions", "report,owner\n{answers.join("\n")}")
+    command = "dispatch --decisions decisions --radius {in_meters(radius)}"
+    expect csv.rows(trial.run(command).stdout, ',')[1..] == expected
+    expect csv.rows(trial.run("{command} --owner {owner}").stdout, ',')[1..]
+      == expected.filter(line => line[1] == owner)
   })
 }

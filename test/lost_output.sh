@@ -9,7 +9,7 @@ set -eu
 
 # A short output is only lost when it's flushed at the end, and a long one as it's written.
 for command in 'assign roads.csv few.csv' 'assign roads.csv many.csv' 'compare roads.csv few.csv' \
-  town-roads town-reports
+  'dispatch roads.csv few.csv' town-roads town-reports
 do
   code=0
   "$PROGRAM" $command > /dev/full 2> err || code=$?
