@@ -21,7 +21,14 @@ fn cross(origin: Point, a: Point, b: Point) -> Int {
 }
 
 // The exact distance between two points, rounded down to a centimeter.
-pub fn Point.distance(self, other: Point) -> Int { dot(self, other, other).isqrt() }
+pub fn Point.distance(self, other: Point) -> Int {
+  claim never panics
+  claim not is_shorter(other.x - @x, other.y - @y, result)
+  claim is_shorter(other.x - @x, other.y - @y, result + 1)
+  claim result >= (other.x - @x).abs() and result >= (other.y - @y).abs()
+
+  dot(self, other, other).isqrt()
+}
 
 // The square of the distance to the line's nearest point, rounded down.
 fn Line.squared_distance(self, point: Point) -> Int {
