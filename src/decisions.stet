@@ -19,9 +19,26 @@ fn Refusal.explanation(self) -> Text {
   }
 }
 
+// Whether a verdict is left as it was, or is a review that went to one of its own candidates.
+spec fn is_allowed(verdict: Verdict, settled: Verdict) -> Bool {
+  settled == verdict
+    or (verdict is :review(_, listed) and settled is :assigned(chosen) and listed.has(chosen))
+}
+
 // Returns the road that a report is on if it's given to `owner`. `so_far` is what the earlier
 // answers have made of its verdict.
 fn give(verdict: Verdict, so_far: Verdict, owner: Str) -> Sighting {
+  claim succeeds == match verdict {
+    :assigned(on) => on.stretch.owner == owner
+    :review(_, listed) => (any each in listed { each.stretch.owner == owner })
+      and (so_far is not :assigned(_) or (so_far is :assigned(on) and on.stretch.owner == owner))
+    :off_network => false
+  }
+
+  claim if succeeds {
+    result.stretch.owner == owner and is_allowed(verdict, :assigned(result))
+  }
+
   match verdict {
     :assigned(on) if on.stretch.owner == owner => on
     :assigned(on) => fail Refusal.assigned_to(on.stretch.owner)
@@ -49,11 +66,19 @@ fn read_owner(cell: Str, verdict: Verdict) -> Text {
 pub fn apply(text: Str, owners: Set<Str>, filed: [Report], outcomes: [Verdict]) -> List<Verdict> {
   require filed.size == outcomes.size
 
+  // Rule 4's exception goes no further than this, whatever the file holds.
+  claim if succeeds {
+    result.size == outcomes.size and every i, verdict in outcomes { is_allowed(verdict, result[i]) }
+  }
+
   var positions = Map<Str, Size>()
   for i, report in filed { positions[report.id] = i }
 
   var settled = copy outcomes
   rows.each_row(text, columns, row => {
+    invariant settled.size == outcomes.size
+    invariant every i, verdict in outcomes { is_allowed(verdict, settled[i]) }
+
     // What `assign` printed is properly quoted, and has to be read whatever its names look like.
     if row.names != assignments.header {
       row.refuse_if_joined(parts => parts.any(part => {

@@ -1,5 +1,8 @@
 // Makes the list that the crews work from, and writes it as CSV.
+part job_promises, proofs/dispatch
+
 import csv
+import ./geometry
 import ./jobs { Pothole }
 import ./meters { Length }
 import ./reports { Report }
@@ -11,6 +14,11 @@ pub data Entry { first: Size, reports: List<Size> }
 
 fn potholes(filed: [Report], outcomes: [Verdict]) -> List<Pothole> {
   require filed.size == outcomes.size
+
+  claim result.size == filed.size
+  claim every i, pothole in result {
+    pothole.point == filed[i].point and pothole.owner == outcomes[i].owner()
+  }
 
   List.filled_by(filed.size, i => Pothole { point: filed[i].point, owner: outcomes[i].owner() })
 }
@@ -24,15 +32,58 @@ fn rank(verdict: Verdict, count: Size) -> (Int, Str, Int) {
   }
 }
 
-pub fn full_list(filed: [Report], outcomes: [Verdict], radius: Length) -> List<Entry> {
-  require filed.size == outcomes.size
+spec fn times_listed(entries: [Entry], report: Int) -> Int {
+  entries.sum(entry => entry.reports.count(each => each == report))
+}
 
-  var entries = List.filled_by(filed.size, first => Entry { first, reports: [] })
-  for i, first in jobs.find_firsts(potholes(filed, outcomes), radius) {
+// Whether the entry has just the reports whose job begins with its first one.
+spec fn Entry.gathers(self, firsts: [Size]) -> Bool {
+  @first < firsts.size
+    and (every i in @reports { i < firsts.size and firsts[i] == @first })
+    and every i in 0..firsts.size {
+      if firsts[i] == @first { @reports.has(i) }
+    }
+}
+
+// Returns an entry for each report that's the first of some, in order.
+fn gather(firsts: [Size]) -> List<Entry> {
+  require every first in firsts { first < firsts.size }
+
+  claim every i in 0..firsts.size { times_listed(result, i) == 1 }
+  claim every entry in result { entry.gathers(firsts) and entry.reports.size > 0 }
+
+  var entries = List.filled_by(firsts.size, first => Entry { first, reports: [] })
+  for i, first in firsts {
+    invariant entries.size == firsts.size
+    invariant every at, entry in entries {
+      entry.first == at
+        and (every each in entry.reports { each < i and firsts[each] == at })
+        and every each in 0..i {
+          if firsts[each] == at { entry.reports.has(each) }
+        }
+    }
+
+    invariant every each in 0..firsts.size {
+      times_listed(entries, each) == if each < i { 1 } else { 0 }
+    }
+
     entries[first].reports.push(i)
   }
 
   entries.retain(entry => not entry.reports.is_empty())
+  entries
+}
+
+pub fn full_list(filed: [Report], outcomes: [Verdict], radius: Length) -> List<Entry> {
+  require filed.size == outcomes.size
+
+  // Rule 8: every report is in exactly one row.
+  claim every i in 0..filed.size { times_listed(result, i) == 1 }
+  claim every entry in result {
+    entry.gathers(jobs.find_firsts(potholes(filed, outcomes), radius)) and entry.reports.size > 0
+  }
+
+  var entries = gather(jobs.find_firsts(potholes(filed, outcomes), radius))
   entries.sort_by(entry => rank(outcomes[entry.first], entry.reports.size))
   entries
 }

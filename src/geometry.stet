@@ -23,6 +23,8 @@ fn cross(origin: Point, a: Point, b: Point) -> Int {
 // The exact distance between two points, rounded down to a centimeter.
 pub fn Point.distance(self, other: Point) -> Int {
   claim never panics
+
+  // It's the true distance, and so it's no less than the distance along either axis.
   claim not is_shorter(other.x - @x, other.y - @y, result)
   claim is_shorter(other.x - @x, other.y - @y, result + 1)
   claim result >= (other.x - @x).abs() and result >= (other.y - @y).abs()

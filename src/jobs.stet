@@ -47,8 +47,7 @@ spec fn is_filed(grid: Grid, key: (Str?, Int, Int), job: Int) -> Bool {
   grid.get(key) is some(jobs) and any each in jobs { each == job }
 }
 
-// The owner's jobs in the squares that the circle around the pothole touches. A job may be
-// repeated.
+// The owner's jobs in the squares that the circle around the pothole touches, perhaps with repeats.
 fn jobs_around(grid: Grid, pothole: Pothole, radius: Length) -> List<Size> {
   claim every job in result {
     any column: Int {
