@@ -76,9 +76,6 @@ pub fn apply(text: Str, owners: Set<Str>, filed: [Report], outcomes: [Verdict]) 
 
   var settled = copy outcomes
   rows.each_row(text, columns, row => {
-    invariant settled.size == outcomes.size
-    invariant every i, verdict in outcomes { is_allowed(verdict, settled[i]) }
-
     // What `assign` printed is properly quoted, and has to be read whatever its names look like.
     if row.names != assignments.header {
       row.refuse_if_joined(parts => parts.any(part => {

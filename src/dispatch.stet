@@ -54,7 +54,6 @@ fn gather(firsts: [Size]) -> List<Entry> {
 
   var entries = List.filled_by(firsts.size, first => Entry { first, reports: [] })
   for i, first in firsts {
-    invariant entries.size == firsts.size
     invariant every at, entry in entries {
       entry.first == at
         and (every each in entry.reports { each < i and firsts[each] == at })

@@ -46,9 +46,6 @@ pub proof fn an_owners_jobs_are_apart(
   firsts = jobs.find_firsts(all, radius)
   begins_a_job(all, radius, firsts, a)
   begins_a_job(all, radius, firsts, b)
-  prove not jobs.may_join(all, radius, firsts, b.first, a.first)
-  prove filed[a.first].point.distance(filed[b.first].point) > radius
-  geometry.beyond_radius(filed[a.first].point, filed[b.first].point, radius)
 }
 
 // Rule 10. `was` is a row of the list that the first `count` reports make.

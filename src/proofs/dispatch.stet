@@ -7,6 +7,4 @@ proof fn begins_a_job(all: [Pothole], radius: Length, firsts: [Size], entry: Ent
   require every i in 0..firsts.size { jobs.is_placed(all, radius, firsts, i) }
 
   claim firsts[entry.first] == entry.first
-
-  prove jobs.is_placed(all, radius, firsts, entry.reports[0])
 }

@@ -18,15 +18,7 @@ proof fn only_one_placing(
 
   claim every i in 0..count { was[i] == now[i] }
 
-  if count > 0 {
-    last = count - 1
-    only_one_placing(before, after, radius, was, now, last)
-    prove may_join(before, radius, was, last, now[last])
-      == may_join(after, radius, now, last, now[last])
-    prove may_join(before, radius, was, last, was[last])
-      == may_join(after, radius, now, last, was[last])
-    prove was[last] == now[last]
-  }
+  if count > 0 { only_one_placing(before, after, radius, was, now, count - 1) }
 }
 
 proof fn between_two_squares(center: Coordinate, near: Coordinate, radius: Length) {

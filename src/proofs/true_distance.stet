@@ -130,9 +130,3 @@ pub proof fn within_radius(line: Line, n: Int, d: Int, point: Point, radius: Siz
 
   no_place_is_nearer(line, n, d, point)
 }
-
-// If `distance` is more than a radius, the points are at least a centimeter beyond it.
-pub proof fn beyond_radius(a: Point, b: Point, radius: Size) {
-  require a.distance(b) > radius
-  claim not is_shorter(a.x - b.x, a.y - b.y, radius + 1)
-}
