@@ -26,6 +26,7 @@
 - Street names ignore case, extra spaces and the shape of an apostrophe. A period counts as a space, initials in a row are one word ("M.L.K." is "MLK"), and a last word of St, Rd, Ave, Av, Ln, Dr, Blvd or Hwy is spelled out. A name that matches no road within reach is ignored.
 - A street is only named by its whole name, so "12 Mill Lane" and "Mill" name no street.
 - A stretch's pavement has round ends, which reach half a width past where it stops.
+- The reach is 25 m, the margin 3 m and the bridge margin 5 m, unless the options say otherwise.
 - A `--margin` below 2 cm counts as 2 cm, which keeps rule 1 for a rounded split.
 - A map point has no height, so a report on a deck above another owner's road goes to review.
 - A report is beside a bridge if any bridge, whoever owns it, is at most both margins farther than the nearest road.

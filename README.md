@@ -1,6 +1,6 @@
 # Whose Road Is That Pothole
 
-`potholes` works out who maintains the road that each pothole report is on, by its distance to the road itself. It also runs the city's older C lookup (legacy/), which picks the road with the closest midpoint, and lists the reports that it sent to the wrong crew.
+`potholes` works out who maintains the road that each pothole report is on, by its distance to the road itself, and gives each crew its list of jobs. It also runs the city's older C lookup (legacy/), which picks the road with the closest midpoint, and lists the reports that it sent to the wrong crew.
 
 ## Try it
 The build needs a C compiler. Keep the folder `potholes.foreign` beside the program.
@@ -30,7 +30,7 @@ P2      County (R7 Quarry Road)  at a bridge  State (R10 Bypass, 0.00 m) or Coun
 P8      City (R4 Ash Avenue)     at a bridge  City (R4 Ash Avenue, 0.00 m, named) or State (R10 Bypass, 2.46 m)
 ```
 
-`./potholes assign roads.csv reports.csv` is the replacement lookup. It prints a CSV row for each report, whose status is `assigned`, `review` or `off-network`. Both commands exit with 1 for a bad row, 2 for a bad option or an unreadable file, and 3 if output was lost, or 141 if a pipe was closed early.
+`./potholes assign roads.csv reports.csv` is the replacement lookup. It prints a CSV row for each report, whose status is `assigned`, `review` or `off-network`. These commands and `dispatch` exit with 1 for a bad row, 2 for a bad option or an unreadable file, and 3 if output was lost, or 141 if a pipe was closed early.
 
 ## The files
 Positions are meters on a flat map, such as UTM, and not longitude and latitude. A road has a row for each stretch, in order, and a new stretch starts where its owner or width changes, or a bridge begins or ends.
@@ -44,13 +44,59 @@ A report's street may be blank.
     report,x,y,street
     P1,35.2,-1.5,Mill Ln
 
+## A day's work
+Say that Mill Lane passes from the City to the County at x = 200, and five reports come in.
+
+    road,street,owner,width,bridge,centerline
+    R1,Mill Lane,City,8,no,"LINESTRING (0 100, 200 100)"
+    R1,Mill Lane,County,8,no,"LINESTRING (200 100, 400 100)"
+
+    report,x,y,street
+    P1,20,101.5,Mill Ln
+    P2,900,900,
+    P3,200,100,
+    P4,24,100,
+    P5,208,99,
+
+First, see which need a reviewer, with `./potholes assign roads.csv reports.csv > decisions.csv`.
+
+    report,status,owner,road,street,meters,reason,candidates
+    P1,assigned,City,R1,Mill Lane,0.00,,
+    P2,off-network,,,,,,
+    P3,review,,,,,the road changes owner,"City (R1 Mill Lane, 0.00 m) or County (R1 Mill Lane, 0.00 m)"
+    P4,assigned,City,R1,Mill Lane,0.00,,
+    P5,assigned,County,R1,Mill Lane,0.00,,
+
+The reviewer fills in P3's blank owner with one of its candidates, so that its row begins `P3,review,County,`. Then `./potholes dispatch roads.csv reports.csv --decisions decisions.csv` prints the full list.
+
+    status,owner,road,street,x,y,count,reports
+    job,City,R1,Mill Lane,20.00,101.50,2,P1 and P4
+    job,County,R1,Mill Lane,200.00,100.00,2,P3 and P5
+    off-network,,,,900.00,900.00,1,P2
+
+Had nobody answered, P3 would have a row of its own, `review,,,,200.00,100.00,1,P3`. Add `--owner County` to print just that crew's list.
+
+    status,owner,road,street,x,y,count,reports
+    job,County,R1,Mill Lane,200.00,100.00,2,P3 and P5
+
+- `dispatch` decides each report as `assign` does, so give both the same limits.
+- `--decisions` takes any CSV file with the columns `report` and `owner`. A row is ignored if its owner is blank or its report isn't in the reports file, so one file can be kept from day to day. It's a bad row if it gives an owner that the review doesn't list, a second owner for one report, another owner for an assigned report, or any owner for one off the network.
+- In the order of the reports file, each report that has an owner joins that owner's nearest job, if it's within `--radius` (10 m), and otherwise starts one. A job has its first report's position, road and street. Distances are rounded down to a centimeter, and a tie goes to the earlier job.
+- Jobs are listed by owner, and then with the most reports first. Reviews follow, and then reports off the network.
+- `--owner` exits with 2 if that name owns no road.
+
 ## How a report is decided
-Distance is to the edge of the pavement: to the bent centerline, less half the width, and 0 on the road. So the pavement has round ends, which reach half a width past the end of each stretch.
+Distance is to the edge of the pavement: to the bent centerline, less half the width, and 0 on the road.
 
 1. If no road is within `--reach` (25 m), the report is off the network.
 2. If another owner's road is at most `--margin` (3 m) farther than the nearest, it goes to review. The margin is never less than 2 cm, and beside a bridge, `--bridge-margin` (5 m) is added to it.
 3. If it names a street within reach, and another owner has that street's closest part, it goes to review.
 4. Otherwise it's assigned to the owner of the nearest road.
+
+These are its limits:
+- Positions are whole centimeters, so a split that has to be rounded bends a slanting road slightly. That may move a report that's right at a limit into or out of review, or across the reach, but never between owners.
+- The pavement has round ends, which reach half a width past the end of each stretch. Where a State road of 30 m becomes a City road of 6 m, a report 10 m into the City's part and 4 m off its edge goes to the State. One on the City's pavement never does.
+- Only a whole name counts. "12 Mill Lane" and "Mill" name no street, so such a report is decided by its position alone.
 
 ## What's proved
 These hold for every map, report and choice of limits (src/promises.stet and `route` in src/network.stet). They start from the roads and reports as they were read, and stop at the verdict, before it's printed.
@@ -69,17 +115,26 @@ The distance to a straight piece of centerline is proved to be the true distance
 
 For `compare` (src/comparison.stet), it's proved that the old lookup is given each road's centerline and each report's position, and that the crew sent is the owner of the segment that it answers with. A report counts as "wrong crew" exactly when it's assigned to another owner than that.
 
+For `dispatch`, these hold of the full list before it's printed, for all reports, verdicts and radii (src/job_promises.stet, src/dispatch.stet, src/jobs.stet and src/decisions.stet).
+- Whatever the decisions file holds, all that it can do to a verdict is give a review to one of the candidates that it lists. An answer is accepted exactly when it names an assigned report's own owner, or a listed owner of a review that no other has been given. The report then goes to the owner that was named. Reading each answer from its row is only tested.
+- Every report is in exactly one row, once. A job holds only reports that were assigned or given to its owner, and any other report stands alone.
+- Each report that has an owner joins the nearest of that owner's earlier jobs within the radius, or the earliest of several, and starts a job if there's none.
+- No report is farther than the radius from its job, and no two jobs of one owner are within the radius of each other. Those are true distances, rounded down to a centimeter.
+- Adding reports to the end moves no earlier report to another job, given the same verdicts and answers for the earlier ones. That an answer is still read as being for the same report is only tested.
+
 ## What's checked at run time
 The C lookup runs in a sandbox. If it named a road or a segment that doesn't exist, or gave too many or too few answers, `compare` would stop with a panic and print no results.
 
 ## What's only tested
-src/model.tests compares all that `assign` and `compare` print with a plain version, on small generated maps. That and the other tests cover:
+src/model.tests compares all that `assign`, `compare` and `dispatch` print with a plain version, on small generated maps. That and the other tests cover:
 - Reading the files and options, passing them to the proved functions, the default limits, matching street names, printing and exit codes.
 - That stray quotes don't make a report vanish as its file is read, and that memory doesn't grow with a name's length times the number of points.
 - The exact distance to the pavement's edge, and which roads are marked as named. The proofs share those with the code, and only check them as far as the rules above on pavements and named streets.
 - The order of a review's candidates, that none is repeated, and which of several equally near roads is shown.
 - That an extra point, an extra row or a new road id in the roads file is a split in the proofs' sense (src/splits.tests).
+- That what `assign` printed works as a decisions file, guarded cells included, which rows of that file are ignored, and which line is named as bad.
+- The order of `dispatch`'s rows and of a job's reports, that a decided report's road is its owner's first candidate, and `--owner`.
 - That the C lookup picks the closest midpoint and the segment that holds it, and that `compare` counts and lists each report under the right heading.
 - That no report in the made-up town is assigned to anyone but the owner it was made up for.
 
-On 100,000 roads and 200,000 reports, `assign` takes about 3 seconds and 120 MB. Its time grows faster than the files do, and four times as much of both takes about 18 seconds. At the first size `compare` takes about 20 seconds, since the old lookup tries every road for each report.
+On 100,000 roads and 200,000 reports, `assign` takes about 3 seconds and 120 MB. Its time grows faster than the files do, and four times as much of both takes about 18 seconds. At the first size `dispatch` takes about as long as `assign`, whatever the radius, and `compare` takes about 20 seconds, since the old lookup tries every road for each report.
