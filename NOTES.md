@@ -1,8 +1,7 @@
 # Notes
 
 ## Open questions
-- **Which report is `'=1` in a decisions file?** `assign` prints that for the id `=1`, so it always means `=1`, and the id `'=1` has to be written `''=1`, as `assign` prints it. Falling back on the id as it's written would let a report that's added later take an earlier one's answer, against rule 10.
-- **May an id be used again on another day?** The decisions file knows a report only by its id, so an old answer would apply to the new report, or be a bad row. We take it that ids aren't reused.
+- **Is 2 cm right for an accuracy of 0 or 0.01?** An accuracy takes the place of `--margin` even if it's smaller, but below 2 cm a rounded split could move a report between owners, against rule 1. So it counts as 2 cm, as `--margin` does. If the app writes 0 when it doesn't know, it has to leave the cell blank instead.
 
 ## Rules that must always hold
 1. Splitting a straight road at a point along it never changes who is responsible for a report. A split that's rounded to a centimeter may move a report that's right at a limit into or out of review, or across the reach, but never between owners.
@@ -16,18 +15,23 @@
 9. No report is farther than the radius from its job, and no two jobs of one owner are within the radius of each other.
 10. Adding reports to the end of the reports file never moves an earlier report to another job.
 11. What `assign` printed always works as the decisions file, untouched or with blank owners filled in, even where it guarded a cell with a '.
+12. A report with no accuracy is decided with `--margin`, just as if the file had no such column.
+13. One report's accuracy never changes another report's verdict.
+14. Making a report's accuracy figure larger never takes it out of review, and never assigns it to a different owner.
 
 ## Other rules
 - One bad row refuses its whole file, with the line number, and nothing is assigned. That includes a repeated report id, a stretch that doesn't start where its road's last one ended, and a roads file with no roads.
 - A cell in quotes may have several lines. But if a report's row has two lines that each look like a report, with a whole row's commas and two numbers, a stray quote must have joined them, and it's a bad row.
 - Columns may be in any order and case, and extra ones are ignored, even if they share a name. `bridge` is yes, no or blank.
-- Positions and widths are rounded to a centimeter, and may be up to 10,000 km. Distances, and half of a road's width, are rounded down.
+- The reports file needn't have an `accuracy` column, but mustn't have two. An accuracy is blank, or a number of meters that isn't negative.
+- Positions, widths and accuracies are rounded to a centimeter, and may be up to 10,000 km. Distances, and half of a road's width, are rounded down.
 - Owners and ids are compared exactly, apart from spaces of any kind around them, so "City" and "city" are two owners.
 - Street names ignore case, extra spaces and the shape of an apostrophe. A period counts as a space, initials in a row are one word ("M.L.K." is "MLK"), and a last word of St, Rd, Ave, Av, Ln, Dr, Blvd or Hwy is spelled out. A name that matches no road within reach is ignored.
 - A street is only named by its whole name, so "12 Mill Lane" and "Mill" name no street.
 - A stretch's pavement has round ends, which reach half a width past where it stops.
 - The reach is 25 m, the margin 3 m and the bridge margin 5 m, unless the options say otherwise.
-- A `--margin` below 2 cm counts as 2 cm, which keeps rule 1 for a rounded split.
+- A report's margin is its accuracy, whether that's larger or smaller than `--margin`, or else `--margin`. That goes for close calls, a named street's closest part and bridges, where the bridge margin is still added. An accuracy has no effect on the reach, the radius or the old lookup's choice.
+- A `--margin` or an accuracy below 2 cm counts as 2 cm, which keeps rule 1 for a rounded split.
 - A map point has no height, so a report on a deck above another owner's road goes to review.
 - A report is beside a bridge if any bridge, whoever owns it, is at most both margins farther than the nearest road.
 - A rival road counts even if it's just out of reach, as long as the nearest road isn't.
@@ -38,6 +42,8 @@
 - Another road of the right owner counts as the right crew. A report that's set aside or off the network isn't counted as a wrong crew, whoever was sent.
 - `assign` and `dispatch` put a ' before a cell that a spreadsheet would run as a formula, and before such a part after a comma or semicolon. Every cell in such a row may be in quotes, as in one with a negative x or y.
 - In the decisions file, a ' is only taken off where `assign` would have put it, so `'007` and `'tis` are read as they're written. An owner may also be written as it is in the roads file, and that reading is tried first.
+- So in a decisions file, `'=1` always means the id `=1`, and the id `'=1` has to be written `''=1`, as `assign` prints it. With two readings, a later report could take an earlier one's answer, against rule 10.
+- A report's id mustn't be used again while a decisions file holds it. That file knows a report only by its id, so the old answer would apply to the new report, or be a bad row.
 - A decisions row is ignored if its owner is blank or its report isn't in the reports file. It changes nothing if it repeats an answer, or names an assigned report's own owner. Any other row that doesn't settle a review is bad, even if `--owner` asks for someone else's jobs.
 - A decisions row is also bad if two of its lines each look like an answer, with a whole row's commas and a known report or owner, since a stray quote must have joined them. A file with just `assign`'s columns is let off, for rule 11.
 - A decided report's road is its owner's first candidate in the review.
