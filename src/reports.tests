@@ -27,12 +27,44 @@ expect read("{header}p7,0,0,\nP7,0,0,\n").map(report => report.id) == ["p7", "P7
 expect read("{header},0,0,\n") fails BadInput { line: 2, message: "report can't be blank" }
 expect read("{header}7,{each("", "east", "NaN", "1e8")},0,\n") fails BadInput { line: 2, .. }
 
+const accuracy_header = "report,x,y,street,accuracy\n"
+
+test "an accuracy is rounded to a centimeter, and a blank one is none" {
+  (cell, accuracy): (Str, Length?) = each(
+    ("12", 1200),
+    (" 7.996\u{a0}", 800),
+    ("0", 0),
+    ("10000000", 1_000_000_000),
+    ("", none),
+    (" \u{a0}", none),
+  )
+
+  expect read("{accuracy_header}7,0,0,,{cell}\n") == [Report { id: "7", point: at(0, 0), accuracy }]
+}
+
+test "any other accuracy is a bad row" {
+  cell = each("-1", "-0.01", "10000000.01", "12 m", "good", "NaN", "inf", `"7,5"`)
+  expect read("{accuracy_header}7,0,0,,5\n8,0,0,,{cell}\n") fails BadInput {
+    line: 3,
+    message: "accuracy must be blank or a number of meters, from 0 to 10,000,000",
+  }
+}
+
+expect read("report, ACCURACY ,x,y,street\n7,4,1,2,\n")
+  == [Report { id: "7", point: at(100, 200), accuracy: 400 }]
+
+expect read("accuracy,report,x,y,street,{each("accuracy", " Accuracy")}\n") fails BadInput {
+  line: 1,
+  message: "the header has more than one column named accuracy",
+}
+
 // Where the free text is, in files that have the same reports.
-table Layout   | header: Str {
-  street_last  | "report,x,y,street"
-  street_first | "street,report,x,y"
-  notes_last   | "report,x,y,street,notes"
-  notes_inside | "report,notes,y,street,x"
+table Layout    | header: Str {
+  street_last   | "report,x,y,street"
+  street_first  | "street,report,x,y"
+  notes_last    | "report,x,y,street,notes"
+  notes_inside  | "report,notes,y,street,x"
+  with_accuracy | "report,x,y,street,accuracy"
 }
 
 // A file of four reports, whose free text comes from `text`.
@@ -41,7 +73,7 @@ fn Layout.file(self, text: fn() -> Text) -> Text {
   for number in 1..=4 {
     cells = @header.split(',').map(column => match column {
       "report" => "P{number}"
-      "x" | "y" => "{number}.5"
+      "x" | "y" | "accuracy" => "{number}.5"
       else => text()
     })
 

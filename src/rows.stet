@@ -12,6 +12,11 @@ pub fn Row.cell(self, column: Str) -> Str {
   unicode.trim(@reader.row[at])
 }
 
+// The same for an optional column. The cell is blank if the file has no such column.
+pub fn Row.optional_cell(self, column: Str) -> Str {
+  if @names.any(name => name == column) { @cell(column) } else { "" }
+}
+
 pub fn Row.required_cell(self, column: Str) -> Str {
   cell = @cell(column)
   if cell.is_empty() { fail @error("{column} can't be blank") }
@@ -36,16 +41,17 @@ pub fn Row.refuse_if_joined(self, looks_like_row: fn([Str]) -> Bool) {
 
 pub fn Row.error(self, take message: Text) -> BadInput { BadInput { line: @reader.line, message } }
 
-// The file must have each of these columns once, in any order and any case. It may have others too,
-// whose names may repeat, which `csv.named_reader` wouldn't allow.
-pub fn each_row(text: Str, columns: [Str], visit: fn(Row) fails BadInput) {
+// The file must have each of `columns` once, and each of `optional` at most once, in any order and
+// any case. It may have others too, whose names may repeat, which `csv.named_reader` wouldn't
+// allow.
+pub fn each_row(text: Str, columns: [Str], optional: [Str] = [], visit: fn(Row) fails BadInput) {
   {
     var reader = csv.reader(text, ',')
     header: [Text] = if reader.next() { reader.row } else { [] }
     names = header.map(name => unicode.trim(name).lower_ascii())
-    for column in columns {
+    for column in columns + optional {
       count = names.count(name => name == column)
-      if count != 1 {
+      if count > 1 or (count == 0 and columns.has(column)) {
         amount = if count == 0 { "no" } else { "more than one" }
         fail BadInput {
           line: reader.line,
