@@ -28,8 +28,9 @@ type Distance = Meters where 0 <= it <= 10_000_000
 data Inputs {
   roads: cli.File,
   reports: cli.File,
-  reach: Distance = 25,         // a report farther than this from any pavement is off the network
-  margin: Distance = 3,         // review if another owner's road is at most this (or 2 cm) farther
+  reach: Distance = 25,  // a report farther than this from any pavement is off the network
+  // review if another owner's road is at most this (or 2 cm) farther, for a report with no accuracy
+  margin: Distance = 3,
   bridge_margin: Distance = 5,  // add this to the margin beside a bridge
 }
 

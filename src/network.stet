@@ -12,21 +12,33 @@ pub fn route(segments: [Segment], reports: [Report], limits: Limits) -> List<Ver
   claim result.size == reports.size
 
   // The verdicts are those of measuring to every segment, so the search never misses a road.
-  claim every i, report in reports { result[i].follows_from(sight_all(segments, report), limits) }
-  claim every i, report in reports { result[i].describes(sight_all(segments, report), limits) }
+  claim every i, report in reports {
+    result[i].follows_from(sight_all(segments, report), limits_for(report, limits))
+  }
+
+  claim every i, report in reports {
+    result[i].describes(sight_all(segments, report), limits_for(report, limits))
+  }
 
   blocks = group(segments)
   var outcomes = List<Verdict>()
   for report in reports {
-    sightings = look_around(blocks, report, limits.horizon())
-    verdict = verdicts.judge(sightings, limits)
-    proof search_is_enough(segments, blocks, report, limits, sightings)
-    proof verdicts.same_verdict(sightings, sight_all(segments, report), limits, verdict)
-    proof verdicts.same_description(sightings, sight_all(segments, report), limits, verdict)
+    own = limits_for(report, limits)
+    sightings = look_around(blocks, report, own.horizon())
+    verdict = verdicts.judge(sightings, own)
+    proof search_is_enough(segments, blocks, report, own, sightings)
+    proof verdicts.same_verdict(sightings, sight_all(segments, report), own, verdict)
+    proof verdicts.same_description(sightings, sight_all(segments, report), own, verdict)
     outcomes.push(verdict)
   }
 
   outcomes
+}
+
+// A report's accuracy takes the place of the margin, and has the same floor.
+fn limits_for(report: Report, limits: Limits) -> Limits {
+  accuracy = report.accuracy else return limits
+  Limits { ..limits, margin: max(accuracy, verdicts.least_margin) }
 }
 
 spec fn sight_all(segments: [Segment], report: Report) -> [Sighting] {
