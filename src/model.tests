@@ -42,10 +42,10 @@ fn decide(rows: [RoadRow], report: ReportRow, options: Options) -> Answer {
   nearest = all[0]
   if nearest.gap > options.reach { return :off_network }
 
-  is_at_bridge = all.any(
-    it => it.row.is_bridge and it.gap - nearest.gap <= options.margin + options.bridge_margin
-  )
-  margin = options.margin + if is_at_bridge { options.bridge_margin } else { 0 }
+  allowance = max(report.accuracy else options.margin, 2)
+  is_at_bridge =
+    all.any(it => it.row.is_bridge and it.gap - nearest.gap <= allowance + options.bridge_margin)
+  margin = allowance + if is_at_bridge { options.bridge_margin } else { 0 }
   named = all.filter(it => it.is_named and it.gap <= options.reach)
 
   var listed = List<Seen>(), rival_roads = List<Text>()

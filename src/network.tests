@@ -137,6 +137,19 @@ test "skipping distant blocks changes no verdict" {
   )
 }
 
+test "a poor accuracy finds a rival in a distant block, for that report alone" {
+  points = List.filled_by(1000, x => "{x} 0").join(", ")
+  map = roads.read("""
+    road,street,owner,width,bridge,centerline
+    A,,City,0,,"LINESTRING ({points})"
+    B,,County,0,,"LINESTRING (5000 0, 5001 0)"
+    """)
+  accuracies: [Length?] = [none, 500_000, 499_999, none, 1_000_000_000]
+  filed = accuracies.map(accuracy => Report { id: "", point: at(0, 0), accuracy })
+  expect route(map.flat_map(road => road.segments), filed, limits).map(summary)
+    == ["City A", "close_roads A B", "City A", "City A", "close_roads A B"]
+}
+
 test "splitting every road changes no verdict" (seed: u32) {
   var rng = random.new(seed), pieces = List<Segment>()
   segments = List.filled_by(6, i => any_segment(edit rng, i, 8000))

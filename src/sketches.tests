@@ -13,7 +13,7 @@ pub data RoadRow {
   points: List<Point>,
 }
 
-pub data ReportRow { id: Text, point: Point, street: Text }
+pub data ReportRow { id: Text, point: Point, street: Text, accuracy: Int? = none }
 
 const owners: [Str] = ["City", "County", "State"]
 const streets: [Str] = ["", "Ash Road", "Elm Street", "Mill Lane"]
@@ -50,10 +50,13 @@ pub fn any_roads(edit rng: random.Rng) -> List<RoadRow> {
   rows
 }
 
-// Half of them are on the grid, at or beside a bend or the end of a stretch.
+const accuracies: [Int] = [0, 1, 100, grid, 2 * grid, 1500, 30 * grid, 1_000_000_000]
+
+// Half of them are on the grid, at or beside a bend or the end of a stretch. A third have an
+// accuracy.
 pub fn any_reports(edit rng: random.Rng, rows: [RoadRow]) -> List<ReportRow> {
   points = rows.flat_map(row => row.points)
-  List.filled_by(40, i => ReportRow {
+  List.filled_by(60, i => ReportRow {
     id: "P{i}",
     point: if rng.chance(0.5) {
       grid_point(edit rng, points[rng.below(points.size)], 1)
@@ -61,6 +64,7 @@ pub fn any_reports(edit rng: random.Rng, rows: [RoadRow]) -> List<ReportRow> {
       at(rng.between(-5000, 5000), rng.between(-5000, 5000))
     },
     street: streets[rng.below(streets.size)],
+    accuracy: if i % 3 == 0 { accuracies[rng.below(accuracies.size)] } else { none },
   })
 }
 
@@ -77,9 +81,10 @@ pub fn roads_csv(rows: [RoadRow]) -> Text {
 }
 
 pub fn reports_csv(rows: [ReportRow]) -> Text {
-  var text = "report,x,y,street\n"
+  var text = "report,x,y,street,accuracy\n"
   for row in rows {
-    text.add("{row.id},{meters.show(row.point.x)},{meters.show(row.point.y)},{row.street}\n")
+    text.add("{row.id},{meters.show(row.point.x)},{meters.show(row.point.y)},{row.street},")
+    text.add("{row.accuracy.map(meters.show) else ""}\n")
   }
 
   text

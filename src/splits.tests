@@ -76,12 +76,12 @@ fn parallel_roads(run: Int, rise: Int, thousandths: [Int]) -> Text {
 }
 
 // The reports are within centimeters of halfway between the roads, where rounding could tip them.
-fn check_rounded_split(run: Int, rise: Int, cuts: [Int], margin: Str) {
+fn check_rounded_split(run: Int, rise: Int, cuts: [Int], margin: Str, accuracy: Int? = none) {
   var places = List<ReportRow>()
   for step in 1..40 {
     for north in 196..=204 {
       point = at(run * step / 40, rise * step / 40 + north)
-      places.push(ReportRow { id: "P{places.size}", point, street: "" })
+      places.push(ReportRow { id: "P{places.size}", point, street: "", accuracy })
     }
   }
 
@@ -107,4 +107,10 @@ test "rounding a split never moves a report between owners, however small the ma
 
 test "a split that once moved reports to the other owner, with a margin of 0" with scenarios {
   scenarios.run(main.main, autostart: false, () => check_rounded_split(10_000, 110, [504], "0"))
+}
+
+test "an accuracy of 0 doesn't let that split move them either" with scenarios {
+  scenarios.run(main.main, autostart: false, () => {
+    check_rounded_split(10_000, 110, [504], "3", accuracy: 0)
+  })
 }
