@@ -5,6 +5,11 @@ spec fn is_nearest(segments: [Segment], segment: Segment, point: Point) -> Bool 
   segments.has(segment) and every other in segments { gap(segment, point) <= gap(other, point) }
 }
 
+// A report's margin, said without `limits_for`, so that the rules would fail if that were wrong.
+spec fn margin_of(report: Report, limits: Limits) -> Int {
+  if report.accuracy is some(accuracy) { max(accuracy, 2) } else { limits.margin }
+}
+
 // Whether `first` and `second` are `whole` cut in two. They may get road ids of their own.
 spec fn is_split_into(whole: Segment, first: Segment, second: Segment) -> Bool {
   whole.line.passes_through(first.line.end)
@@ -39,12 +44,13 @@ pub proof fn splitting_changes_no_owner(
   claim (route(after, reports, limits)[i] is :off_network)
     == (route(before, reports, limits)[i] is :off_network)
 
-  split_is_covered(before, after, whole, first, second, reports[i], limits)
+  own = limits_for(reports[i], limits)
+  split_is_covered(before, after, whole, first, second, reports[i], own)
   (old_view, new_view) = (sight_all(before, reports[i]), sight_all(after, reports[i]))
   prove every verdict: Verdict {
-    if verdict.follows_from(old_view, limits) { verdict.follows_from(new_view, limits) }
+    if verdict.follows_from(old_view, own) { verdict.follows_from(new_view, own) }
   } by {
-    verdicts.same_verdict(old_view, new_view, limits, verdict)
+    verdicts.same_verdict(old_view, new_view, own, verdict)
   }
 }
 
@@ -94,7 +100,7 @@ pub proof fn rounded_splits_move_no_report_between_owners(
   (old_view, new_view) = (sight_all(before, reports[i]), sight_all(after, reports[i]))
 
   // To swap owners, a lead of more than the margin would have to become one the other way.
-  verdicts.margin_absorbs_rounding(old_view, new_view, limits, was, now)
+  verdicts.margin_absorbs_rounding(old_view, new_view, limits_for(reports[i], limits), was, now)
 }
 
 // Rule 2. It holds whatever street the report names.
@@ -110,13 +116,13 @@ pub proof fn close_calls_are_reviewed(
   require gap(nearest, reports[i].point) <= limits.reach
   require segments.has(rival), rival.stretch.owner != nearest.stretch.owner
   require gap(rival, reports[i].point) - gap(nearest, reports[i].point)
-    <= limits.margin
+    <= margin_of(reports[i], limits)
       + if nearest.stretch.is_bridge or rival.stretch.is_bridge { limits.bridge_margin } else { 0 }
 
   claim route(segments, reports, limits)[i] is :review(_, _)
 
-  view = sight_all(segments, reports[i])
-  verdicts.rival_forces_review(view, limits, sight(nearest, reports[i]), sight(rival, reports[i]))
+  (view, own) = (sight_all(segments, reports[i]), limits_for(reports[i], limits))
+  verdicts.rival_forces_review(view, own, sight(nearest, reports[i]), sight(rival, reports[i]))
 }
 
 // Rule 3, with the size that `route` claims.
@@ -214,8 +220,8 @@ pub proof fn no_crew_is_sent_to_anothers_named_street(
     owner == named.stretch.owner
   }
 
-  view = sight_all(segments, reports[i])
-  verdicts.name_keeps_others_out(view, limits, sight(named, reports[i]), owner)
+  (view, own) = (sight_all(segments, reports[i]), limits_for(reports[i], limits))
+  verdicts.name_keeps_others_out(view, own, sight(named, reports[i]), owner)
 }
 
 // Rule 5. Without it, sending every report to review would keep the other rules.
@@ -231,7 +237,7 @@ pub proof fn plain_cases_are_assigned(
   require every other in segments {
     if other.stretch.owner != nearest.stretch.owner {
       gap(other, reports[i].point)
-          > gap(nearest, reports[i].point) + limits.margin + limits.bridge_margin
+          > gap(nearest, reports[i].point) + margin_of(reports[i], limits) + limits.bridge_margin
         and (reports[i].street_key == "" or reports[i].street_key != other.stretch.street_key)
     }
   }
@@ -268,7 +274,7 @@ pub proof fn no_close_road_is_hidden_from_review(
 ) {
   require i < reports.size, is_nearest(segments, nearest, reports[i].point), segments.has(close)
   require gap(close, reports[i].point) - gap(nearest, reports[i].point)
-    <= limits.margin
+    <= margin_of(reports[i], limits)
       + if nearest.stretch.is_bridge or close.stretch.is_bridge { limits.bridge_margin } else { 0 }
 
   claim if route(segments, reports, limits)[i] is :review(_, listed) {
