@@ -20,6 +20,9 @@ pub fn route(segments: [Segment], reports: [Report], limits: Limits) -> List<Ver
     result[i].describes(sight_all(segments, report), limits_for(report, limits))
   }
 
+  // Nothing is carried over from one report to the next.
+  claim every i, report in reports { result[i] == decide(group(segments), report, limits) }
+
   blocks = group(segments)
   var outcomes = List<Verdict>()
   for report in reports {
@@ -33,6 +36,11 @@ pub fn route(segments: [Segment], reports: [Report], limits: Limits) -> List<Ver
   }
 
   outcomes
+}
+
+spec fn decide(blocks: [Block], report: Report, limits: Limits) -> Verdict {
+  own = limits_for(report, limits)
+  verdicts.judge(look_around(blocks, report, own.horizon()), own)
 }
 
 // A report's accuracy takes the place of the margin, and has the same floor.

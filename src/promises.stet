@@ -285,3 +285,56 @@ pub proof fn no_close_road_is_hidden_from_review(
     }
   }
 }
+
+// Rule 12. This is the whole rule for a verdict, with the limits just as they were given.
+pub proof fn no_accuracy_leaves_the_limits_alone(
+  segments: [Segment],
+  reports: [Report],
+  limits: Limits,
+  i: Size,
+) {
+  require i < reports.size, reports[i].accuracy is none
+
+  claim route(segments, reports, limits)[i].follows_from(sight_all(segments, reports[i]), limits)
+  claim route(segments, reports, limits)[i].describes(sight_all(segments, reports[i]), limits)
+}
+
+// Rule 13. The two files may differ in all but this report, and not just in their accuracies.
+pub proof fn other_reports_change_no_verdict(
+  segments: [Segment],
+  reports: [Report],
+  others: [Report],
+  limits: Limits,
+  i: Size,
+  j: Size,
+) {
+  require i < reports.size, j < others.size, reports[i] == others[j]
+
+  claim route(segments, reports, limits)[i] == route(segments, others, limits)[j]
+}
+
+// Rule 14. A report whose accuracy figure grows goes to review, or else stays where it was.
+pub proof fn a_larger_accuracy_only_adds_doubt(
+  segments: [Segment],
+  before: [Report],
+  after: [Report],
+  limits: Limits,
+  i: Size,
+) {
+  require i < before.size, i < after.size
+  require after[i] == Report { ..before[i], accuracy: after[i].accuracy }
+  require before[i].accuracy is some(was) and after[i].accuracy is some(now) and was <= now
+
+  claim match route(segments, after, limits)[i] {
+    :assigned(shown) => route(segments, before, limits)[i].is_assigned_to(shown.stretch.owner)
+    :review(_, _) => route(segments, before, limits)[i] is not :off_network
+    :off_network => route(segments, before, limits)[i] is :off_network
+  }
+
+  view = sight_all(segments, before[i])
+  prove sight_all(segments, after[i]) == view
+  if route(segments, after, limits)[i] is :assigned(shown) {
+    (narrow, wide) = (limits_for(before[i], limits), limits_for(after[i], limits))
+    verdicts.narrower_margin_keeps_owner(view, narrow, wide, shown.stretch.owner)
+  }
+}

@@ -104,6 +104,16 @@ pub proof fn name_keeps_others_out(
   }
 }
 
+pub proof fn narrower_margin_keeps_owner(
+  sightings: [Sighting],
+  narrow: Limits,
+  wide: Limits,
+  owner: Text,
+) {
+  require narrow.margin <= wide.margin, narrow == Limits { ..wide, margin: narrow.margin }
+  claim if belongs_to(sightings, wide, owner) { belongs_to(sightings, narrow, owner) }
+}
+
 // This is a lemma of its own because the search is slow among all that's known in `judge`.
 proof fn doubt_gives_the_reason(
   sightings: [Sighting],
