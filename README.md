@@ -39,10 +39,13 @@ Positions are meters on a flat map, such as UTM, and not longitude and latitude.
     R1,Mill Lane,City,8,no,"LINESTRING (0 0, 120 0, 200 40)"
     R1,Mill Lane,County,10,yes,"LINESTRING (200 40, 260 40)"
 
-A report's street may be blank.
+A report's street may be blank. So may its `accuracy`, which is how many meters out the phone may be, and that column may be left out.
 
-    report,x,y,street
-    P1,35.2,-1.5,Mill Ln
+    report,x,y,street,accuracy
+    P1,35.2,101.5,Mill Ln,12
+    P2,80,99,,
+
+An accuracy takes the place of `--margin` for that report, whether it's larger or smaller. It's rounded to a centimeter, and anything but a number from 0 to 10,000,000 is a bad row. Leave it blank if it isn't known, since 0 means that the position is exact.
 
 ## A day's work
 Say that Mill Lane passes from the City to the County at x = 200, and five reports come in.
@@ -79,18 +82,19 @@ Had nobody answered, P3 would have a row of its own, `review,,,,200.00,100.00,1,
     status,owner,road,street,x,y,count,reports
     job,County,R1,Mill Lane,200.00,100.00,2,P3 and P5
 
-- `dispatch` decides each report as `assign` does, so give both the same limits.
+- `dispatch` decides each report as `assign` does, so give both the same limits and accuracies.
 - `--decisions` takes any CSV file with the columns `report` and `owner`. A row is ignored if its owner is blank or its report isn't in the reports file, so one file can be kept from day to day. It's a bad row if it gives an owner that the review doesn't list, a second owner for one report, another owner for an assigned report, or any owner for one off the network.
+- A report's id mustn't be used again while a decisions file holds it, or the old answer would be taken to be for the new report.
 - In the order of the reports file, each report that has an owner joins that owner's nearest job, if it's within `--radius` (10 m), and otherwise starts one. A job has its first report's position, road and street. Distances are rounded down to a centimeter, and a tie goes to the earlier job.
 - Jobs are listed by owner, and then with the most reports first. Reviews follow, and then reports off the network.
 - `--owner` exits with 2 if that name owns no road.
 
 ## How a report is decided
-Distance is to the edge of the pavement: to the bent centerline, less half the width, and 0 on the road.
+Distance is to the edge of the pavement: to the bent centerline, less half the width, and 0 on the road. A report's margin is its accuracy, or `--margin` (3 m) if it has none.
 
 1. If no road is within `--reach` (25 m), the report is off the network.
-2. If another owner's road is at most `--margin` (3 m) farther than the nearest, it goes to review. The margin is never less than 2 cm, and beside a bridge, `--bridge-margin` (5 m) is added to it.
-3. If it names a street within reach, and another owner has that street's closest part, it goes to review.
+2. If another owner's road is at most the margin farther than the nearest, it goes to review. The margin is never less than 2 cm, and beside a bridge, `--bridge-margin` (5 m) is added to it.
+3. If it names a street within reach, and another owner has that street's closest part, it goes to review. That part is whatever of the street is within reach, and at most the margin farther than its closest point.
 4. Otherwise it's assigned to the owner of the nearest road.
 
 These are its limits:
@@ -103,11 +107,14 @@ These hold for every map, report and choice of limits (src/promises.stet and `ro
 - Every report gets one verdict, by the four steps above. The search's shortcuts never change it.
 - A report is off the network exactly when no road is within reach.
 - A report within reach that's nearly as close to two owners' roads goes to review, whatever street it names.
-- A report is only assigned to the owner of the nearest road. It always is if that road is within reach, and every other owner's road is farther by more than both margins together and isn't the one named.
+- A report is only assigned to the owner of the nearest road. It always is if that road is within reach, and every other owner's road is farther by more than the report's margin and the bridge margin together and isn't the one named.
 - A report on an owner's pavement, which is within half a width of the centerline, is assigned to that owner or goes to a review that lists that owner. A crew is never sent farther from its centerline than the reach and half the width.
 - If a report names a street within reach, and every road of that name is one owner's, it's never assigned to anyone else. Which spellings are the same name is only tested.
 - An assigned report carries the nearest road, and its distance from that road.
 - A review lists every road that's nearly as close and the closest part of the named street, each with its owner, and no other road. Its reason follows the rule in NOTES.md.
+- A report with no accuracy is decided with `--margin` and the other limits just as they were given.
+- A report's verdict doesn't depend on any other report, or on that report's accuracy.
+- Making a report's accuracy figure larger never takes it out of review, never assigns it to a different owner, and never moves it on or off the network.
 - Splitting a straight road at a point that is exactly on it, once rounded to a centimeter, changes no report's owner, and moves none into or out of review.
 - Splitting any number of roads at points less than 2 cm from them moves no report from one owner to another. That allows for a split being rounded to a centimeter. Such a split may still move a report that's right at a limit into or out of review, or across the reach.
 
@@ -127,7 +134,7 @@ The C lookup runs in a sandbox. If it named a road or a segment that doesn't exi
 
 ## What's only tested
 src/model.tests compares all that `assign`, `compare` and `dispatch` print with a plain version, on small generated maps. That and the other tests cover:
-- Reading the files and options, passing them to the proved functions, the default limits, matching street names, printing and exit codes.
+- Reading the files and options (including that a blank or missing accuracy is read as none), passing them to the proved functions, the default limits, matching street names, printing and exit codes.
 - That stray quotes don't make a report vanish as its file is read, and that memory doesn't grow with a name's length times the number of points.
 - The exact distance to the pavement's edge, and which roads are marked as named. The proofs share those with the code, and only check them as far as the rules above on pavements and named streets.
 - The order of a review's candidates, that none is repeated, and which of several equally near roads is shown.
@@ -138,3 +145,5 @@ src/model.tests compares all that `assign`, `compare` and `dispatch` print with 
 - That no report in the made-up town is assigned to anyone but the owner it was made up for.
 
 On 100,000 roads and 200,000 reports, `assign` takes about 3 seconds and 120 MB. Its time grows faster than the files do, and four times as much of both takes about 18 seconds. At the first size `dispatch` takes about as long as `assign`, whatever the radius, and `compare` takes about 20 seconds, since the old lookup tries every road for each report.
+
+Accuracies of up to 15 m make little difference to those figures. But a review lists every road that's nearly as close, so a very poor accuracy makes a long row. On that map, one of 2 km lists about 40 KB of roads. One of 10,000 km lists them all, which is 4.5 MB, and adds about 0.2 seconds and 7 MB to `assign`, or 16 MB to `compare`.
