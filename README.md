@@ -103,27 +103,30 @@ These are its limits:
 - Only a whole name counts. "12 Mill Lane" and "Mill" name no street, so such a report is decided by its position alone.
 
 ## What's proved
-These hold for every map, report and choice of limits (src/promises.stet and `route` in src/network.stet). They start from the roads and reports as they were read, and stop at the verdict, before it's printed.
-- Every report gets one verdict, by the four steps above. The search's shortcuts never change it.
+These hold for every map, report and choice of limits (src/promises.stet and `route` in src/network.stet). They start from the roads and reports as they were read, and stop at the verdict: assigned, review or off the network. That's before it's printed, and before any reviewer answers.
+- Every report gets one verdict, by the four steps above, just as if every road on the map had been measured.
 - A report is off the network exactly when no road is within reach.
 - A report within reach that's nearly as close to two owners' roads goes to review, whatever street it names.
-- A report is only assigned to the owner of the nearest road. It always is if that road is within reach, and every other owner's road is farther by more than the report's margin and the bridge margin together and isn't the one named.
-- A report on an owner's pavement, which is within half a width of the centerline, is assigned to that owner or goes to a review that lists that owner. A crew is never sent farther from its centerline than the reach and half the width.
-- If a report names a street within reach, and every road of that name is one owner's, it's never assigned to anyone else. Which spellings are the same name is only tested.
-- An assigned report carries the nearest road, and its distance from that road.
+- A report is only assigned to the owner of the nearest road.
+- A plain case is always assigned. That's one where the nearest road is within reach, the report names no other owner's street, and every other owner's road is farther by more than the report's margin plus the bridge margin.
+- A report on an owner's pavement, which is within half a width of the centerline, is assigned to that owner or goes to a review that lists that owner.
+- A report is never assigned to an owner whose pavement is out of reach. A reviewer may still give it to one, if its review lists that owner.
+- If a report names a street within reach, and every road of that name is one owner's, it's never assigned to anyone else.
+- An assigned report is shown with the nearest road, and its distance from that road.
 - A review lists every road that's nearly as close and the closest part of the named street, each with its owner, and no other road. Its reason follows the rule in NOTES.md.
-- A report with no accuracy is decided with `--margin` and the other limits just as they were given.
-- A report's verdict doesn't depend on any other report, or on that report's accuracy.
+- A report with no accuracy is decided with `--margin`.
+- Nothing about one report, including its accuracy, changes another report's verdict.
 - Making a report's accuracy figure larger never takes it out of review, never assigns it to a different owner, and never moves it on or off the network.
 - Splitting a straight road at a point that is exactly on it, once rounded to a centimeter, changes no report's owner, and moves none into or out of review.
-- Splitting any number of roads at points less than 2 cm from them moves no report from one owner to another. That allows for a split being rounded to a centimeter. Such a split may still move a report that's right at a limit into or out of review, or across the reach.
+- Splitting any number of roads at points that are less than 2 cm off them, as rounding can leave them, moves no report from one owner to another. Such a split may still move a report that's right at a limit into or out of review, or across the reach.
 
-The distance to a straight piece of centerline is proved to be the true distance, rounded down to a centimeter (src/geometry.stet).
+The distance to a straight piece of centerline is proved to be the true distance, rounded down to a centimeter (src/geometry.stet). The rules above also rest on two things that are only tested: that the distance to the pavement is exactly that less half the width, and that a report's street is matched to the right roads.
 
 For `compare` (src/comparison.stet), it's proved that the old lookup is given each road's centerline and each report's position, and that the crew sent is the owner of the segment that it answers with. A report counts as "wrong crew" exactly when it's assigned to another owner than that.
 
 For `dispatch`, these hold of the full list before it's printed, for all reports, verdicts and radii (src/job_promises.stet, src/dispatch.stet, src/jobs.stet and src/decisions.stet).
-- Whatever the decisions file holds, all that it can do to a verdict is give a review to one of the candidates that it lists. An answer is accepted exactly when it names an assigned report's own owner, or a listed owner of a review that no other has been given. The report then goes to the owner that was named. Reading each answer from its row is only tested.
+- Whatever the decisions file holds, it can only give a report in review to an owner that its review lists. It changes no other verdict.
+- An answer is accepted exactly when it names an assigned report's own owner, or a listed owner of a review that hasn't gone to another. That's proved of checking one answer. Reading it from its row, giving the report to that owner, and remembering that for later rows are only tested.
 - Every report is in exactly one row, once. A job holds only reports that were assigned or given to its owner, and any other report stands alone.
 - Each report that has an owner joins the nearest of that owner's earlier jobs within the radius, or the earliest of several, and starts a job if there's none.
 - No report is farther than the radius from its job, and no two jobs of one owner are within the radius of each other. Those are true distances, rounded down to a centimeter.
@@ -135,8 +138,9 @@ The C lookup runs in a sandbox. If it named a road or a segment that doesn't exi
 ## What's only tested
 src/model.tests compares all that `assign`, `compare` and `dispatch` print with a plain version, on small generated maps. That and the other tests cover:
 - Reading the files and options (including that a blank or missing accuracy is read as none), passing them to the proved functions, the default limits, matching street names, printing and exit codes.
-- That stray quotes don't make a report vanish as its file is read, and that memory doesn't grow with a name's length times the number of points.
-- The exact distance to the pavement's edge, and which roads are marked as named. The proofs share those with the code, and only check them as far as the rules above on pavements and named streets.
+- That stray quotes in complete rows don't make a report vanish. In the header or an incomplete row they still can (REVIEWS.md).
+- That memory doesn't grow with a name's length times the number of points.
+- The exact distance to the pavement's edge, and which roads are marked as named.
 - The order of a review's candidates, that none is repeated, and which of several equally near roads is shown.
 - That an extra point, an extra row or a new road id in the roads file is a split in the proofs' sense (src/splits.tests).
 - That what `assign` printed works as a decisions file, guarded cells included, which rows of that file are ignored, and which line is named as bad.
