@@ -1,3 +1,5 @@
+import random
+
 fn read_ids_and_xs(text: Str) -> List<(Text, Text)> {
   var found = List<(Text, Text)>()
   each_row(text, ["id", "x"], row => found.push((row.cell("id"), row.cell("x"))))
@@ -25,3 +27,45 @@ test "other columns change nothing, whatever they're named" (others: List<(u8, H
 
 expect read_ids_and_xs("id,x,{each("x", " X")}\n7,1,2\n") fails BadInput { line: 1, .. }
 expect read_ids_and_xs("id,x,note\n7,1,\n{each("8,1", "8,1,,")}\n") fails BadInput { line: 3, .. }
+
+// The number of rows that are read from a file that must have `id` and `x`, and may have `z`.
+fn count_rows(text: Str) -> Int {
+  var count = 0
+  each_row(text, ["id", "x"], optional: ["z"], _ => count += 1)
+  count
+}
+
+fn pick(edit rng: random.Rng, choices: [Str]) -> Text { choices[rng.below(choices.size)] }
+
+// Rule 15. A quote may open in the header or in any column but the note, and close anywhere.
+test "a file with stray quotes is refused, or every row of it is read" (seed: u32) {
+  var rng = random.new(seed), header: List<Str> = ["id", "x", "z", "note"]
+  for _ in 0..200 {
+    rng.shuffle(edit header)
+    var lines: List<Text> = [header.map(name => pick(edit rng, ["", "", "", `"`]) + name).join(",")]
+    for _ in 0..3 {
+      var cells = header.map(name => match name {
+        "note" => pick(edit rng, ["", "deep", `6"`, "\"Deep hole.\nBy the school\""])
+        else => pick(edit rng, ["", "1", "1", "1", `"`, `"1`, `1"`])
+      })
+
+      if rng.chance(0.2) { cells.truncate(rng.between(2, 3)) }
+      lines.push(cells.join(","))
+    }
+
+    count = count_rows(lines.join(pick(edit rng, ["\n", "\r\n"]))) catch _ { continue }
+    expect count == 3
+  }
+}
+
+test "a line break is only allowed in an extra column, and its row's first line is named" {
+  line_break = each("\n", "\r\n", "\r")
+  cell = each("a{line_break}b", "{line_break}a", "a{line_break}", line_break)
+  start = "id,x,z,note\n1,1,1,\"two\nlines\"\n\n"
+  expect count_rows("{start}2,2,2,\"{cell}\"\n") == 2
+
+  column = each(0..3)
+  cells = List.filled_by(3, i => if i == column { "\"{cell}\"" } else { "2" })
+  expect count_rows("{start}{cells.join(",")},\"two\nlines\"\n") fails BadInput { line: 5, .. }
+  expect count_rows("\nid,x,\"{cell}\"\n1,1,1\n") fails BadInput { line: 2, .. }
+}
