@@ -18,10 +18,13 @@
 12. A report with no accuracy is decided with `--margin`, just as if the file had no such column.
 13. One report's accuracy never changes another report's verdict.
 14. Making a report's accuracy figure larger never takes it out of review, and never assigns it to a different owner.
+15. A stray quote that opens in the header, or in a column that the program reads, never makes a report or an answer vanish.
 
 ## Other rules
 - One bad row refuses its whole file, with the line number, and nothing is assigned. That includes a repeated report id, a stretch that doesn't start where its road's last one ended, and a roads file with no roads.
-- A cell in quotes may have several lines. But if a report's row has two lines that each look like a report, with a whole row's commas and two numbers, a stray quote must have joined them, and it's a bad row.
+- A line break is an LF or a CR, even at either end of a cell. Quotes that don't make valid CSV at all are refused with the line where that shows, which may be below the row's first.
+- A quote's column is the one that CSV reads it in. Two stray quotes on one line join the cells between them, so a third may open in an extra column, though it was typed under another.
+- An extra column's cell may have several lines, in quotes. But if a report's row has two lines that each look like a report, with a whole row's commas and two numbers, a stray quote must have joined them, and it's a bad row.
 - Columns may be in any order and case, and extra ones are ignored, even if they share a name. `bridge` is yes, no or blank.
 - The reports file needn't have an `accuracy` column, but mustn't have two. An accuracy is blank, or a number of meters that isn't negative.
 - Positions, widths and accuracies are rounded to a centimeter, and may be up to 10,000 km. Distances, and half of a road's width, are rounded down.
@@ -45,7 +48,7 @@
 - So in a decisions file, `'=1` always means the id `=1`, and the id `'=1` has to be written `''=1`, as `assign` prints it. With two readings, a later report could take an earlier one's answer, against rule 10.
 - A report's id mustn't be used again while a decisions file holds it. That file knows a report only by its id, so the old answer would apply to the new report, or be a bad row.
 - A decisions row is ignored if its owner is blank or its report isn't in the reports file. It changes nothing if it repeats an answer, or names an assigned report's own owner. Any other row that doesn't settle a review is bad, even if `--owner` asks for someone else's jobs.
-- A decisions row is also bad if two of its lines each look like an answer, with a whole row's commas and a known report or owner, since a stray quote must have joined them. A file with just `assign`'s columns is let off, for rule 11.
+- A decisions row is also bad if two of its lines each look like an answer, with a whole row's commas and a known report or owner, since a stray quote must have joined them. A file with just `assign`'s columns is let off, and so is the roads file.
 - A decided report's road is its owner's first candidate in the review.
 - In the order of the reports file, each report that has an owner joins that owner's nearest job so far, if it's at most `--radius` away, or else starts one. A tie goes to the earlier job. A job has its first report's position, road and street.
 - Jobs are listed by owner, then most reports first, then the earlier job. Reviews follow, and then reports off the network, each alone and in the file's order.

@@ -47,6 +47,10 @@ A report's street may be blank. So may its `accuracy`, which is how many meters 
 
 An accuracy takes the place of `--margin` for that report, whether it's larger or smaller. It's rounded to a centimeter, and anything but a number from 0 to 10,000,000 is a bad row. Leave it blank if it isn't known, since 0 means that the position is exact.
 
+Two stray quotes, such as ditto marks, can make one cell of the rows between them. So in the roads, reports and decisions files, a line break is a bad row if it's anywhere in the header, or in a cell of a column that the program reads, other than `centerline`. The error gives the file and the line where the row starts.
+
+An extra column, such as notes, may have several lines in quotes. There the program can only guess, and refuses a row if two of its lines each look like a whole report or answer. That check can err either way. It may refuse a real note that has many commas and numbers, and it may miss stray quotes, which then hide the rows between them. It isn't made on a decisions file that has just `assign`'s columns.
+
 ## A day's work
 Say that Mill Lane passes from the City to the County at x = 200, and five reports come in.
 
@@ -138,7 +142,7 @@ The C lookup runs in a sandbox. If it named a road or a segment that doesn't exi
 ## What's only tested
 src/model.tests compares all that `assign`, `compare` and `dispatch` print with a plain version, on small generated maps. That and the other tests cover:
 - Reading the files and options (including that a blank or missing accuracy is read as none), passing them to the proved functions, the default limits, matching street names, printing and exit codes.
-- That stray quotes in complete rows don't make a report vanish. In the header or an incomplete row they still can (REVIEWS.md).
+- That a stray quote that opens in the header, or in a column that the program reads, never makes a report or an answer vanish.
 - That memory doesn't grow with a name's length times the number of points.
 - The exact distance to the pavement's edge, and which roads are marked as named.
 - The order of a review's candidates, that none is repeated, and which of several equally near roads is shown.

@@ -76,7 +76,8 @@ pub fn apply(text: Str, owners: Set<Str>, filed: [Report], outcomes: [Verdict]) 
 
   var settled = copy outcomes
   rows.each_row(text, columns, row => {
-    // What `assign` printed is properly quoted, and has to be read whatever its names look like.
+    // What `assign` printed is properly quoted. Its earlier versions could print a street of
+    // several lines, which has to be read whatever it looks like.
     if row.names != assignments.header {
       row.refuse_if_joined(parts => parts.any(part => {
         name = unicode.trim(part)

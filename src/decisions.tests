@@ -37,19 +37,20 @@ test "an owner may be guarded, or be as it is in the roads file" {
 
 // Read as CSV, the first of these would give P2 to the State, and the others would lose its answer.
 test "ditto marks don't join two answers into one" {
-  text = each(
-    "owner,by,report\nState,\",P0\nCity,\",P2",
-    "report,owner,by\nP1,State,\"\nP2,City,\"",
-    "report,owner\nP0,\"\nP2,City\nP1,\"",
-  )
-
+  text =
+    each("owner,by,report\nState,\",P0\nCity,\",P2", "report,owner,by\nP1,State,\"\nP2,City,\"")
   expect decide(text, ["P1", "P2"]) fails BadInput {
     line: 2,
     message: "a stray quote joins this row to the rows below it",
   }
+
+  expect decide("report,owner\nP0,\"\nP2,City\nP1,\"", ["P1", "P2"]) fails BadInput {
+    line: 2,
+    message: "owner has a line break, perhaps from a stray quote",
+  }
 }
 
-test "a note may have several lines, and so may a name that assign printed" {
+test "a note may have several lines, and so may an extra cell of assign's columns" {
   expect decide("report,owner,note\nP1,City,\"Rang them.\nYes, it's theirs, they say\"", ["P1"])
     == ["City"]
 
@@ -60,7 +61,7 @@ test "a note may have several lines, and so may a name that assign printed" {
 
 // A name that the files could hold, made of what guards and quotes react to.
 fn awkward_name(edit rng: random.Rng) -> Text {
-  parts: [Str] = ["'", "'", "=", "-", "+", "@", ",", ";", "\"", " ", "\t", "\n", "\r", "1", "a"]
+  parts: [Str] = ["'", "'", "=", "-", "+", "@", ",", ";", "\"", " ", "\t", "1", "a"]
   loop {
     name = List.filled_by(rng.between(1, 5), _ => parts[rng.below(parts.size)]).join("")
     if unicode.trim(name) == name { return name }

@@ -182,7 +182,7 @@ test "ditto marks don't make the reports between them vanish" with scenarios {
     )
     expect run_command("{each("assign", "compare")} roads reports") == CommandResult {
       exit_code: 1,
-      stderr: "potholes: reports: line 3: a stray quote joins this row to the rows below it\n",
+      stderr: "potholes: reports: line 3: street has a line break, perhaps from a stray quote\n",
     }
   })
 }

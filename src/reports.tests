@@ -67,14 +67,14 @@ table Layout    | header: Str {
   with_accuracy | "report,x,y,street,accuracy"
 }
 
-// A file of four reports, whose free text comes from `text`.
-fn Layout.file(self, text: fn() -> Text) -> Text {
+// A file of four reports, whose free text comes from `text`, which is given the column's name.
+fn Layout.file(self, text: fn(Str) -> Text) -> Text {
   var file = "{@header}\n"
   for number in 1..=4 {
     cells = @header.split(',').map(column => match column {
       "report" => "P{number}"
       "x" | "y" | "accuracy" => "{number}.5"
-      else => text()
+      else => text(column)
     })
 
     file.add("{cells.join(",")}\n")
@@ -90,12 +90,12 @@ test "a file is refused, or every report in it is read" (layout: Layout, seed: u
   var rng = random.new(seed)
   typed: [Str] = ["", "Elm St", `"`, `"Elm`, `6"`, `""`, `"Elm, north"`]
   for _ in 0..100 {
-    found = read(layout.file(() => typed[rng.below(typed.size)])) catch _ { continue }
+    found = read(layout.file(_ => typed[rng.below(typed.size)])) catch _ { continue }
     expect found.map(report => report.id) == all_ids
   }
 }
 
-test "a cell that's properly quoted may have several lines" {
+test "a note that's properly quoted may have several lines, but a street may not" {
   cell = each(
     "Elm St\n",
     "12 Elm St\r\nFlat 2, Springfield",
@@ -103,5 +103,11 @@ test "a cell that's properly quoted may have several lines" {
     "Two holes, at\n35.2, -1.5",
   )
 
-  expect read(each(Layout.all).file(() => "\"{cell}\"")).map(report => report.id) == all_ids
+  layout = each(Layout.all)
+  with_notes = layout.file(column => if column == "notes" { "\"{cell}\"" } else { "" })
+  expect read(with_notes).map(report => report.id) == all_ids
+  expect read(layout.file(_ => "\"{cell}\"")) fails BadInput {
+    line: 2,
+    message: "street has a line break, perhaps from a stray quote",
+  }
 }

@@ -88,7 +88,7 @@ fn read_segments(row: Row) -> List<Segment> {
 // Returns the roads in the order that they first appear.
 pub fn read(text: Str) -> Roads {
   var by_id = Map<Text, List<Segment>>()
-  rows.each_row(text, columns, row => {
+  rows.each_row(text, columns, multiline: ["centerline"], row => {
     added = read_segments(row)
     edit segments = by_id.get_or_insert(row.cell("road"), [])
     if segments.last() is some(last) and last.line.end != added[0].line.start {

@@ -23,8 +23,8 @@ pub fn Row.required_cell(self, column: Str) -> Str {
   cell
 }
 
-// Two stray quotes, such as ditto marks, make one cell of the rows between them. A cell may really
-// have several lines, but those won't each have a whole row's commas, and look like a row.
+// An extra column's cell may really have several lines, so this can only guess whether stray quotes
+// joined them. A note's lines seldom each have a whole row's commas, and look like a row.
 pub fn Row.refuse_if_joined(self, looks_like_row: fn([Str]) -> Bool) {
   cells = @reader.row
   if not cells.any(cell => cell.has('\n')) { return }
@@ -41,15 +41,31 @@ pub fn Row.refuse_if_joined(self, looks_like_row: fn([Str]) -> Bool) {
 
 pub fn Row.error(self, take message: Text) -> BadInput { BadInput { line: @reader.line, message } }
 
+// Two stray quotes, such as ditto marks, make one cell of the rows between them.
+fn refuse_line_break(cell: Str, part: Str, line: Int) {
+  if cell.has('\n') or cell.has('\r') {
+    fail BadInput { line, message: "{part} has a line break, perhaps from a stray quote" }
+  }
+}
+
 // The file must have each of `columns` once, and each of `optional` at most once, in any order and
 // any case. It may have others too, whose names may repeat, which `csv.named_reader` wouldn't
-// allow.
-pub fn each_row(text: Str, columns: [Str], optional: [Str] = [], visit: fn(Row) fails BadInput) {
+// allow. Only those others, and the columns in `multiline`, may have a line break in a cell.
+pub fn each_row(
+  text: Str,
+  columns: [Str],
+  optional: [Str] = [],
+  multiline: [Str] = [],
+  visit: fn(Row) fails BadInput,
+) {
   {
     var reader = csv.reader(text, ',')
     header: [Text] = if reader.next() { reader.row } else { [] }
+    for name in header { refuse_line_break(name, "the header", reader.line) }
+
     names = header.map(name => unicode.trim(name).lower_ascii())
-    for column in columns + optional {
+    known = columns + optional
+    for column in known {
       count = names.count(name => name == column)
       if count > 1 or (count == 0 and columns.has(column)) {
         amount = if count == 0 { "no" } else { "more than one" }
@@ -60,9 +76,14 @@ pub fn each_row(text: Str, columns: [Str], optional: [Str] = [], visit: fn(Row) 
       }
     }
 
+    is_one_line = names.map(name => known.has(name) and not multiline.has(name))
     while reader.next() {
       if reader.row.size != names.size {
         fail csv.ParseError { line: reader.line, kind: :wrong_cell_count }
+      }
+
+      for i, cell in reader.row {
+        if is_one_line[i] { refuse_line_break(cell, names[i], reader.line) }
       }
 
       visit(Row { reader, names })
