@@ -19,6 +19,7 @@
 13. One report's accuracy never changes another report's verdict.
 14. Making a report's accuracy figure larger never takes it out of review, and never assigns it to a different owner.
 15. A stray quote that opens in the header, or in a column that the program reads, never makes a report or an answer vanish.
+16. Swapping a period for a space, or one apostrophe for another, never changes which street a report names.
 
 ## Other rules
 - One bad row refuses its whole file, with the line number, and nothing is assigned. That includes a repeated report id, a stretch that doesn't start where its road's last one ended, and a roads file with no roads.
@@ -29,7 +30,7 @@
 - The reports file needn't have an `accuracy` column, but mustn't have two. An accuracy is blank, or a number of meters that isn't negative.
 - Positions, widths and accuracies are rounded to a centimeter, and may be up to 10,000 km. Distances, and half of a road's width, are rounded down.
 - Owners and ids are compared exactly, apart from spaces of any kind around them, so "City" and "city" are two owners.
-- Street names ignore case, extra spaces and the shape of an apostrophe. A period counts as a space, initials in a row are one word ("M.L.K." is "MLK"), and a last word of St, Rd, Ave, Av, Ln, Dr, Blvd or Hwy is spelled out. A name that matches no road within reach is ignored.
+- In a street's name, symbols such as + and | count as punctuation, and accents matter. A name that matches no road within reach is ignored.
 - A street is only named by its whole name, so "12 Mill Lane" and "Mill" name no street.
 - A stretch's pavement has round ends, which reach half a width past where it stops.
 - The reach is 25 m, the margin 3 m and the bridge margin 5 m, unless the options say otherwise.

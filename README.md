@@ -101,7 +101,14 @@ Distance is to the edge of the pavement: to the bent centerline, less half the w
 3. If it names a street within reach, and another owner has that street's closest part, it goes to review. That part is whatever of the street is within reach, and at most the margin farther than its closest point.
 4. Otherwise it's assigned to the owner of the nearest road.
 
-These are its limits:
+Street names are compared by this rule, ignoring case:
+- Apostrophes of any shape (' ‘ ’ ʼ ʻ ´ \` ′ ＇) are dropped, and other punctuation counts as a space.
+- Street, Road, Avenue or Ave, Lane, Drive, Boulevard and Highway count as St, Rd, Av, Ln, Dr, Blvd and Hwy, wherever they stand as words.
+- Then spaces are ignored. A name with nothing left names no street.
+
+So "HWY-9" names Highway 9, and "N MLK Boulevard" names N. M.L.K. Blvd. Other spellings, such as Ct for Court, don't match.
+
+These are the limits of how a report is decided:
 - Positions are whole centimeters, so a split that has to be rounded bends a slanting road slightly. That may move a report that's right at a limit into or out of review, or across the reach, but never between owners.
 - The pavement has round ends, which reach half a width past the end of each stretch. Where a State road of 30 m becomes a City road of 6 m, a report 10 m into the City's part and 4 m off its edge goes to the State. One on the City's pavement never does.
 - Only a whole name counts. "12 Mill Lane" and "Mill" name no street, so such a report is decided by its position alone.
@@ -143,6 +150,7 @@ The C lookup runs in a sandbox. If it named a road or a segment that doesn't exi
 src/model.tests compares all that `assign`, `compare` and `dispatch` print with a plain version, on small generated maps. That and the other tests cover:
 - Reading the files and options (including that a blank or missing accuracy is read as none), passing them to the proved functions, the default limits, matching street names, printing and exit codes.
 - That a stray quote that opens in the header, or in a column that the program reads, never makes a report or an answer vanish.
+- That swapping a period for a space, or one apostrophe for another, never changes which street a report names.
 - That memory doesn't grow with a name's length times the number of points.
 - The exact distance to the pavement's edge, and which roads are marked as named.
 - The order of a review's candidates, that none is repeated, and which of several equally near roads is shown.

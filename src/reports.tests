@@ -7,7 +7,7 @@ const header = "report,x,y,street\n"
 expect read(header).is_empty()
 
 expect read("{header}7,1.5,-2, Elm St \n8,0,0,\n") == [
-  Report { id: "7", point: at(150, -200), street_key: "elm street" },
+  Report { id: "7", point: at(150, -200), street_key: "elmst" },
   Report { id: "8", point: at(0, 0) },
 ]
 

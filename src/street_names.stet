@@ -1,59 +1,49 @@
 // Compares the street name in a report with those on the map.
 import unicode
 
-table in_full(word: Str) -> Str {
-  "st"          => "street"
-  "rd"          => "road"
-  "ave" or "av" => "avenue"
-  "ln"          => "lane"
-  "dr"          => "drive"
-  "blvd"        => "boulevard"
-  "hwy"         => "highway"
-  else          => word
+// Words are shortened rather than spelled out, so that "R.D. Mize Road" is still "RD Mize Rd".
+table shortened(word: Str) -> Str {
+  "street"          => "st"
+  "road"            => "rd"
+  "avenue" or "ave" => "av"
+  "lane"            => "ln"
+  "drive"           => "dr"
+  "boulevard"       => "blvd"
+  "highway"         => "hwy"
+  else              => word
 }
 
-fn is_initial(word: Str) -> Bool { word.char_list() is [only] and unicode.is_letter(only) }
+fn is_apostrophe(c: Char) -> Bool { c is '\'' | '‘' | '’' | 'ʼ' | 'ʻ' | '´' | '`' | '′' | '＇' }
 
-// Two names are the same street if their keys are equal, and a blank name has an empty key.
+// Two names are the same street if their keys are equal. An empty key names no street.
 pub fn key(name: Str) -> Text {
-  var plain = unicode.name_key(name).replace(".", " ")
-  for apostrophe in ["‘", "’", "ʼ"] { plain = plain.replace(apostrophe, "'") }
-
-  // Initials in a row are one word, so that "M.L.K." is "MLK".
-  var words = List<Text>(), follows_initial = false
-  for word in unicode.words(plain) {
-    if follows_initial and is_initial(word) and edit words.last() is some(initials) {
-      initials.add(word)
-    } else {
-      words.push(word)
-    }
-
-    follows_initial = is_initial(word)
+  var plain = ""
+  for c in unicode.name_key(name).chars {
+    if is_apostrophe(c) { continue }
+    plain.push_char(if unicode.is_punctuation_or_symbol(c) { ' ' } else { c })
   }
 
-  // Only the last word is read as an abbreviation, since "St Ann's Rd" begins with a saint.
-  if edit words.last() is some(last) { last = in_full(last) }
-  words.join(" ")
+  unicode.words(plain).map(word => shortened(word)).join("")
 }
 
-expect key(each("Mill Lane", " MILL   ln. ", "mill ln")) == "mill lane"
-expect key("St. Ann's St") == "st ann's street"
+expect key(each("Mill Lane", " MILL   ln. ", "mill ln")) == "millln"
+expect key("St. Ann's St") == "stannsst"
 expect key("Émile Ave") == key("émile avenue")
 expect key("Oak St") != key("Oak Ave")
-expect key(each("", " ", ".")) == ""
+expect key(each("", " ", ".", "?", "' - ´")) == ""
 
-test "each abbreviation is spelled out, but only as the last word" {
-  (short, long) = each(
-    ("St", "street"),
-    ("Rd", "road"),
-    ("Ave", "avenue"),
-    ("Av", "avenue"),
-    ("Ln", "lane"),
-    ("Dr", "drive"),
-    ("Blvd", "boulevard"),
-    ("Hwy", "highway"),
+test "each word is shortened wherever it stands, but not inside another" {
+  (long, short) = each(
+    ("Street", "st"),
+    ("Road", "rd"),
+    ("Avenue", "av"),
+    ("Ave", "av"),
+    ("Lane", "ln"),
+    ("Drive", "dr"),
+    ("Boulevard", "blvd"),
+    ("Highway", "hwy"),
   )
 
-  expect key("Old Oak {short}{each("", ".")}") == "old oak {long}"
-  expect key("{short} Oak") == "{short.lower_ascii()} oak"
+  expect key("{long} Oak {long}-9 {long}{each("", ".")}") == "{short}oak{short}9{short}"
+  expect key("Oak{long}") == "oak{long.lower_ascii()}"
 }
