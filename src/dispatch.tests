@@ -214,6 +214,35 @@ test "the first bad decision is named, and no list is printed" with scenarios {
   })
 }
 
+const stale_problem = "it needs review, and this row's status is assigned"
+
+test "what assign printed before an accuracy was corrected is refused" with scenarios {
+  with_reports("report,x,y,street,accuracy\nP1,190,100,,1\n", () => {
+    printed = run_command("assign roads reports").stdout
+    write_file("reports", "report,x,y,street,accuracy\nP1,190,100,,15\n")
+    expect run_with_decisions(printed) == CommandResult {
+      exit_code: 1,
+      stderr: "potholes: decisions: line 2: report P1 can't go to City, since {stale_problem}\n",
+    }
+  })
+}
+
+test "an assigned row is refused for a review, even if another row answers it" with scenarios {
+  decisions = """
+    report,status,owner,road,street,meters,reason,candidates
+    P1,assigned,City,R1,Mill Lane,0.00,,
+    {each("P2,review,County", "P3,review,City")},,,,the road changes owner,"City (R1 Mill Lane, 0.00 m) or County (R1 Mill Lane, 0.00 m)"
+    P3,assigned,City,R1,Mill Lane,0.00,,
+    {each("", "P3,review,City,,,,,")}
+    """
+  with_reports("report,x,y,street,accuracy\nP1,20,100,,1\nP2,200,100,,1\nP3,190,100,,15\n", () => {
+    expect run_with_decisions(decisions) == CommandResult {
+      exit_code: 1,
+      stderr: "potholes: decisions: line 4: report P3 can't go to City, since {stale_problem}\n",
+    }
+  })
+}
+
 test "a decisions file has to be there, and have its columns" with scenarios {
   with_reports(days_reports, () => {
     expect run_command("dispatch roads reports --decisions x")
