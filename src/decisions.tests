@@ -68,6 +68,29 @@ fn awkward_name(edit rng: random.Rng) -> Text {
   }
 }
 
+fn any_verdict(edit rng: random.Rng, owners: [Text]) -> Verdict {
+  (first, second) = (owners[rng.below(owners.size)], owners[rng.below(owners.size)])
+  match rng.below(3) {
+    0 => :assigned(on_road_of(first))
+    1 => review_of([first, second])
+    else => :off_network
+  }
+}
+
+// Rule 17. Any verdict may have become any other. The files are short, or most would be refused.
+test "what assign printed settles no review, whatever has changed since" (seed: u32) {
+  var rng = random.new(seed)
+  owners = List.filled_by(2, _ => awkward_name(edit rng))
+  filed =
+    Set.of(List.filled_by(2, _ => awkward_name(edit rng))).map(id => Report { id, point: at(0, 0) })
+  for _ in 0..50 {
+    printed = assignments.to_csv(filed, filed.map(_ => any_verdict(edit rng, owners)))
+    outcomes = filed.map(_ => any_verdict(edit rng, owners))
+    settled = apply(printed, Set(), filed, outcomes) catch _ { continue }
+    expect settled == outcomes
+  }
+}
+
 // Rule 11.
 test "what assign printed works, untouched or with owners filled in" (seed: u32) {
   var rng = random.new(seed)
