@@ -14,12 +14,13 @@
 8. Every report is in exactly one row of `dispatch`'s full list. A job holds only reports that were assigned to its owner, or that a reviewer gave to that owner from among those listed.
 9. No report is farther than the radius from its job, and no two jobs of one owner are within the radius of each other.
 10. Adding reports to the end of the reports file never moves an earlier report to another job.
-11. What `assign` printed always works as the decisions file, untouched or with blank owners filled in, even where it guarded a cell with a '.
+11. What `assign` printed always works as the decisions file for the same roads, reports and limits, untouched or with blank owners filled in, even where it guarded a cell with a '.
 12. A report with no accuracy is decided with `--margin`, just as if the file had no such column.
 13. One report's accuracy never changes another report's verdict.
 14. Making a report's accuracy figure larger never takes it out of review, and never assigns it to a different owner.
 15. A stray quote that opens in the header, or in a column that the program reads, never makes a report or an answer vanish.
 16. Swapping a period for a space, or one apostrophe for another, never changes which street a report names.
+17. What `assign` printed, left untouched, never settles a review, whatever has changed since.
 
 ## Other rules
 - One bad row refuses its whole file, with the line number, and nothing is assigned. That includes a repeated report id, a stretch that doesn't start where its road's last one ended, and a roads file with no roads.
@@ -49,6 +50,7 @@
 - So in a decisions file, `'=1` always means the id `=1`, and the id `'=1` has to be written `''=1`, as `assign` prints it. With two readings, a later report could take an earlier one's answer, against rule 10.
 - A report's id mustn't be used again while a decisions file holds it. That file knows a report only by its id, so the old answer would apply to the new report, or be a bad row.
 - A decisions row is ignored if its owner is blank or its report isn't in the reports file. It changes nothing if it repeats an answer, or names an assigned report's own owner. Any other row that doesn't settle a review is bad, even if `--owner` asks for someone else's jobs.
+- A status is compared exactly, apart from the spaces around it, so a row whose status is "Assigned" is read as a reviewer's answer.
 - A decisions row is also bad if two of its lines each look like an answer, with a whole row's commas and a known report or owner, since a stray quote must have joined them. A file with just `assign`'s columns is let off, and so is the roads file.
 - A decided report's road is its owner's first candidate in the review.
 - In the order of the reports file, each report that has an owner joins that owner's nearest job so far, if it's at most `--radius` away, or else starts one. A tie goes to the earlier job. A job has its first report's position, road and street.

@@ -74,7 +74,7 @@ First, see which need a reviewer, with `./potholes assign roads.csv reports.csv 
     P4,assigned,City,R1,Mill Lane,0.00,,
     P5,assigned,County,R1,Mill Lane,0.00,,
 
-The reviewer fills in P3's blank owner with one of its candidates, so that its row begins `P3,review,County,`. Then `./potholes dispatch roads.csv reports.csv --decisions decisions.csv` prints the full list.
+The reviewer fills in P3's blank owner with one of its candidates, so that its row begins `P3,review,County,`. Reviewers should leave the status alone. Then `./potholes dispatch roads.csv reports.csv --decisions decisions.csv` prints the full list.
 
     status,owner,road,street,x,y,count,reports
     job,City,R1,Mill Lane,20.00,101.50,2,P1 and P4
@@ -88,6 +88,7 @@ Had nobody answered, P3 would have a row of its own, `review,,,,200.00,100.00,1,
 
 - `dispatch` decides each report as `assign` does, so give both the same limits and accuracies.
 - `--decisions` takes any CSV file with the columns `report` and `owner`. A row is ignored if its owner is blank or its report isn't in the reports file, so one file can be kept from day to day. It's a bad row if it gives an owner that the review doesn't list, a second owner for one report, another owner for an assigned report, or any owner for one off the network.
+- That file may also have one `status` column. A row that gives an owner and has the status `assigned`, for a report that now needs review, is a bad row, even if another row answers that review. Replace it with the row that `assign` prints now, and have a reviewer answer that.
 - A report's id mustn't be used again while a decisions file holds it, or the old answer would be taken to be for the new report.
 - In the order of the reports file, each report that has an owner joins that owner's nearest job, if it's within `--radius` (10 m), and otherwise starts one. A job has its first report's position, road and street. Distances are rounded down to a centimeter, and a tie goes to the earlier job.
 - Jobs are listed by owner, and then with the most reports first. Reviews follow, and then reports off the network.
@@ -137,7 +138,7 @@ For `compare` (src/comparison.stet), it's proved that the old lookup is given ea
 
 For `dispatch`, these hold of the full list before it's printed, for all reports, verdicts and radii (src/job_promises.stet, src/dispatch.stet, src/jobs.stet and src/decisions.stet).
 - Whatever the decisions file holds, it can only give a report in review to an owner that its review lists. It changes no other verdict.
-- An answer is accepted exactly when it names an assigned report's own owner, or a listed owner of a review that hasn't gone to another. That's proved of checking one answer. Reading it from its row, giving the report to that owner, and remembering that for later rows are only tested.
+- An answer is accepted exactly when it names an assigned report's own owner, or when its status isn't `assigned` and it names a listed owner of a review that hasn't gone to another. That's proved of checking one answer. Reading it and its status from its row, giving the report to that owner, and remembering that for later rows are only tested.
 - Every report is in exactly one row, once. A job holds only reports that were assigned or given to its owner, and any other report stands alone.
 - Each report that has an owner joins the nearest of that owner's earlier jobs within the radius, or the earliest of several, and starts a job if there's none.
 - No report is farther than the radius from its job, and no two jobs of one owner are within the radius of each other. Those are true distances, rounded down to a centimeter.
@@ -156,6 +157,7 @@ src/model.tests compares all that `assign`, `compare` and `dispatch` print with 
 - The order of a review's candidates, that none is repeated, and which of several equally near roads is shown.
 - That an extra point, an extra row or a new road id in the roads file is a split in the proofs' sense (src/splits.tests).
 - That what `assign` printed works as a decisions file, guarded cells included, which rows of that file are ignored, and which line is named as bad.
+- That what `assign` printed, left untouched, never settles a review, whatever has changed since.
 - The order of `dispatch`'s rows and of a job's reports, that a decided report's road is its owner's first candidate, and `--owner`.
 - That the C lookup picks the closest midpoint and the segment that holds it, and that `compare` counts and lists each report under the right heading.
 - That no report in the made-up town is assigned to anyone but the owner it was made up for.

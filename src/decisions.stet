@@ -8,10 +8,11 @@ import ./verdicts { Sighting, Verdict }
 const columns: [Str] = ["report", "owner"]
 
 // Why a report can't be given to an owner.
-type Refusal = not_listed | given_to(Text) | assigned_to(Text) | off_network
+type Refusal = not_reviewed | not_listed | given_to(Text) | assigned_to(Text) | off_network
 
 fn Refusal.explanation(self) -> Text {
   match self {
+    :not_reviewed => "it needs review, and this row's status is assigned"
     :not_listed => "its review doesn't list that owner"
     :given_to(owner) => "an earlier row gave it to {owner}"
     :assigned_to(owner) => "it's assigned to {owner}"
@@ -26,11 +27,13 @@ spec fn is_allowed(verdict: Verdict, settled: Verdict) -> Bool {
 }
 
 // Returns the road that a report is on if it's given to `owner`. `so_far` is what the earlier
-// answers have made of its verdict.
-fn give(verdict: Verdict, so_far: Verdict, owner: Str) -> Sighting {
+// answers have made of its verdict. If the row's `status` is assigned, no reviewer chose that
+// owner.
+fn give(verdict: Verdict, so_far: Verdict, owner: Str, status: Str) -> Sighting {
   claim succeeds == match verdict {
     :assigned(on) => on.stretch.owner == owner
-    :review(_, listed) => (any each in listed { each.stretch.owner == owner })
+    :review(_, listed) => status != "assigned"
+      and (any each in listed { each.stretch.owner == owner })
       and (so_far is not :assigned(_) or (so_far is :assigned(on) and on.stretch.owner == owner))
     :off_network => false
   }
@@ -44,6 +47,7 @@ fn give(verdict: Verdict, so_far: Verdict, owner: Str) -> Sighting {
     :assigned(on) => fail Refusal.assigned_to(on.stretch.owner)
     :off_network => fail Refusal.off_network
     :review(_, listed) => {
+      if status == "assigned" { fail Refusal.not_reviewed }
       if so_far.owner() is some(earlier) and earlier != owner { fail Refusal.given_to(earlier) }
       listed.first_where(each => each.stretch.owner == owner) else fail Refusal.not_listed
     }
@@ -75,7 +79,7 @@ pub fn apply(text: Str, owners: Set<Str>, filed: [Report], outcomes: [Verdict]) 
   for i, report in filed { positions[report.id] = i }
 
   var settled = copy outcomes
-  rows.each_row(text, columns, row => {
+  rows.each_row(text, columns, optional: ["status"], row => {
     // What `assign` printed is properly quoted. Its earlier versions could print a street of
     // several lines, which has to be read whatever it looks like.
     if row.names != assignments.header {
@@ -89,7 +93,7 @@ pub fn apply(text: Str, owners: Set<Str>, filed: [Report], outcomes: [Verdict]) 
     id = unguard(row.cell("report"))
     if row.cell("owner") != "" and positions.get(id) is some(i) {
       owner = read_owner(row.cell("owner"), outcomes[i])
-      road = give(outcomes[i], settled[i], owner) catch refusal {
+      road = give(outcomes[i], settled[i], owner, row.optional_cell("status")) catch refusal {
         fail row.error("report {id} can't go to {owner}, since {refusal.explanation()}")
       }
 

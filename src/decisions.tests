@@ -35,6 +35,27 @@ test "an owner may be guarded, or be as it is in the roads file" {
   expect decide("report,owner\nP1,'@Port", ["P1"], ["@Port", "'@Port"]) == ["'@Port"]
 }
 
+test "only an owner with the status assigned is refused" {
+  start = "report,owner, STATUS \n"
+  expect decide("{start}P1,City,{each("", "review", "off-network", "done", "Assigned")}", ["P1"])
+    == ["City"]
+  expect decide("{start}{each("P1,", "P9,City")},assigned", ["P1"]) == [""]
+  expect decide("{start}P1,City,{each("assigned", " assigned ")}", ["P1"]) fails BadInput {
+    line: 2,
+    ..,
+  }
+}
+
+expect decide("report,status,owner,Status\n", ["P1"]) fails BadInput {
+  line: 1,
+  message: "the header has more than one column named status",
+}
+
+expect decide("report,owner,status\nP9,,\"\nP1,City,\"", ["P1"]) fails BadInput {
+  line: 2,
+  message: "status has a line break, perhaps from a stray quote",
+}
+
 // Read as CSV, the first of these would give P2 to the State, and the others would lose its answer.
 test "ditto marks don't join two answers into one" {
   text =
