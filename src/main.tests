@@ -106,6 +106,28 @@ test "the limits are options" with scenarios {
   })
 }
 
+test "an option that's given twice exits with 2, and prints no results" with scenarios {
+  (command, option, first, second) = each(
+    ("dispatch roads reports", "--decisions", "a.csv", "b.csv"),
+    ("dispatch roads reports", "--owner", "City", "County"),
+    ("dispatch roads reports", "--radius", "1", "2"),
+    ("dispatch roads reports", "--margin", "1", "2"),
+    ("assign roads reports", "--reach", "1", "2"),
+    ("compare roads reports", "--bridge-margin", "1", "2"),
+    ("town-roads", "--side", "1", "2"),
+    ("town-reports", "--count", "1", "2"),
+    ("town-reports", "--seed", "1", "2"),
+  )
+
+  with_tool(() => {
+    write_file("a.csv", "report,owner\n3,City\n")
+    write_file("b.csv", "report,owner\n3,Parks\n")
+    result = run_command("{command} {option} {first} {option}{each(" ", "=")}{each(second, first)}")
+    expect result.exit_code == 2 and result.stdout == ""
+    expect result.stderr.contains("{option} was given twice")
+  })
+}
+
 // Each report is right at one of the limits, or a centimeter past it.
 test "by default the reach is 25 m, the margin 3 m and the bridge margin 5 m" with scenarios {
   with_tool(() => {
