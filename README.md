@@ -30,7 +30,7 @@ P2      County (R7 Quarry Road)  at a bridge  State (R10 Bypass, 0.00 m) or Coun
 P8      City (R4 Ash Avenue)     at a bridge  City (R4 Ash Avenue, 0.00 m, named) or State (R10 Bypass, 2.46 m)
 ```
 
-`./potholes assign roads.csv reports.csv` is the replacement lookup. It prints a CSV row for each report, whose status is `assigned`, `review` or `off-network`. These commands and `dispatch` exit with 1 for a bad row, 2 for a bad option or an unreadable file, and 3 if output was lost, or 141 if a pipe was closed early.
+`./potholes assign roads.csv reports.csv` is the replacement lookup. It prints a CSV row for each report, whose status is `assigned`, `review` or `off-network`. These commands and `dispatch` exit with 1 for a bad row, 2 for a bad option, an option that's given twice or an unreadable file, and 3 if output was lost, or 141 if a pipe was closed early.
 
 ## The files
 Positions are meters on a flat map, such as UTM, and not longitude and latitude. A road has a row for each stretch, in order, and a new stretch starts where its owner or width changes, or a bridge begins or ends.

@@ -130,7 +130,7 @@ fn run(command: Command, print: fn([u8]) fails io.Error) {
 }
 
 fn main() -> u8 {
-  command = cli.read<Command>("potholes") catch e { return cli.report(e) }
+  command = cli.read<Command>("potholes", reject_repeats: true) catch e { return cli.report(e) }
   io.with_stdout(print => run(command, print)) catch e {
     return match e {
       Failure(bad) => io.report(bad.exit_code, "potholes: {system.unquoted_line(bad.message)}")
