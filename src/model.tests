@@ -91,7 +91,7 @@ fn Trial.new(seed: u32) -> Trial {
   rows = sketches.any_roads(edit rng)
   filed = sketches.any_reports(edit rng, rows)
   options = Options {
-    reach: [0, sketches.grid, 2500][rng.below(3)],
+    reach: [0, sketches.grid, 2500, 1_000_000_000][rng.below(4)],
     margin: [2, sketches.grid, 900][rng.below(3)],
     bridge_margin: [0, sketches.grid, 1500][rng.below(3)],
   }

@@ -137,6 +137,18 @@ test "skipping distant blocks changes no verdict" {
   )
 }
 
+// Street 3 is rare, and streets 4 to 7 aren't on the map.
+test "at any reach, the verdicts are those of measuring to every road" {
+  var rng = random.new(each(1..=2))
+  segments = List
+    .filled_by(1500, i => any_segment(edit rng, i, 150_000))
+    .filter(each => rng.chance(if each.stretch.street_key == "street 3" { 0.01 } else { 1.0 }))
+  filed = any_reports(edit rng, 100, each(160_000, 5_000_000))
+  wide = Limits { ..limits, reach: each(0, 20_000, 3_000_000, 1_000_000_000) }
+  expect route(segments, filed, wide)
+    == filed.map(report => verdicts.judge(segments.map(segment => sight(segment, report)), wide))
+}
+
 test "a poor accuracy finds a rival in a distant block, for that report alone" {
   points = List.filled_by(1000, x => "{x} 0").join(", ")
   map = roads.read("""

@@ -26,3 +26,15 @@ paste -d'|' reports.csv usual.csv wide.csv | awk -F'|' '
 
 timeout "$seconds" "$PROGRAM" dispatch roads.csv reports.csv --reach 100000 > list.csv
 test "$(grep -c '^"*review' list.csv)" = "$(grep -c '^P[0-9]*,review,' wide.csv)"
+
+# Nor may it be slow when what a report looks for is far away or missing. Here each road has a name
+# of its own, apart from those in the first row of districts. The reports name any one road, a
+# street of that row or no street on the map, and one in twenty is up to 5,000 km out of town.
+awk -F, -v OFS=, 'NR > 1 && substr($1, 2) + 0 > 1000 { $2 = "Road " $1 } { print }' roads.csv > named.csv
+awk -F, -v OFS=, '
+  NR > 1 { $4 = NR % 3 == 0 ? "Road R" (NR * 7919 % 100000) : NR % 3 == 1 ? "Park Drive" : "Nowhere" }
+  NR % 20 == 0 { far = 5 * 10 ^ (NR / 20 % 4 + 3); $2 = int(far * cos(NR)); $3 = int(far * sin(NR)) }
+  { print }
+' reports.csv > far.csv
+timeout "$((2 * seconds))" "$PROGRAM" assign named.csv far.csv --reach 10000000 > far_wide.csv
+test "$(grep -c '^P[0-9]*,\(assigned\|review\),' far_wide.csv)" = 200000
