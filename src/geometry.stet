@@ -161,6 +161,16 @@ pub fn Bounds.clearance(self, point: Point) -> Int {
   max(max(@left - point.x, point.x - @right), max(@bottom - point.y, point.y - @top))
 }
 
+// Whether any of the rectangle is at most `distance` away. The first test is just a quicker way
+// out.
+pub fn Bounds.is_within(self, distance: Int, point: Point) -> Bool {
+  @clearance(point) <= distance and point.distance(@nearest_to(point)) <= distance
+}
+
+fn Bounds.nearest_to(self, point: Point) -> Point {
+  Point { x: max(@left, min(point.x, @right)), y: max(@bottom, min(point.y, @top)) }
+}
+
 pub proof fn nothing_is_closer_than_its_bounds(line: Line, point: Point) {
   claim line.distance(point) >= line.bounds().clearance(point)
 

@@ -8,6 +8,12 @@ expect level_line.distance(at(-3, 4)) == 5
 expect level_line.distance(at(105, 12)) == 13
 expect Line { start: at(1, 1), end: at(1, 1) }.distance(at(4, 5)) == 5
 
+test "a rectangle is as far as its nearest side or corner" {
+  bounds = Line { start: at(0, 0), end: at(100, 50) }.bounds()
+  (point, away) = each((at(40, 20), 0), (at(40, 57), 7), (at(-3, -4), 5), (at(105, 62), 13))
+  expect bounds.is_within(away, point) and not bounds.is_within(away - 1, point)
+}
+
 test "a distance is rounded down" {
   expect Line { start: at(0, 0), end: at(10, 10) }.distance(at(0, 7)) == 4  // It's 4.95.
   expect at(1, 1).distance(at(-6, 8)) == 9                                  // It's 9.90.

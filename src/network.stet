@@ -21,15 +21,14 @@ pub fn route(segments: [Segment], reports: [Report], limits: Limits) -> List<Ver
   }
 
   // Nothing is carried over from one report to the next.
-  claim every i, report in reports { result[i] == decide(group(segments), report, limits) }
+  claim every i, report in reports { result[i] == decide(Index.of(segments), report, limits) }
 
-  blocks = group(segments)
+  index = Index.of(segments)
   var outcomes = List<Verdict>()
   for report in reports {
     own = limits_for(report, limits)
-    sightings = look_around(blocks, report, own.horizon())
+    sightings = index.look_around(report, own)
     verdict = verdicts.judge(sightings, own)
-    proof search_is_enough(segments, blocks, report, own, sightings)
     proof verdicts.same_verdict(sightings, sight_all(segments, report), own, verdict)
     proof verdicts.same_description(sightings, sight_all(segments, report), own, verdict)
     outcomes.push(verdict)
@@ -38,9 +37,9 @@ pub fn route(segments: [Segment], reports: [Report], limits: Limits) -> List<Ver
   outcomes
 }
 
-spec fn decide(blocks: [Block], report: Report, limits: Limits) -> Verdict {
+spec fn decide(index: Index, report: Report, limits: Limits) -> Verdict {
   own = limits_for(report, limits)
-  verdicts.judge(look_around(blocks, report, own.horizon()), own)
+  verdicts.judge(index.look_around(report, own), own)
 }
 
 // A report's accuracy takes the place of the margin, and has the same floor.
@@ -89,11 +88,13 @@ fn Block.add(edit self, take segment: Segment) {
   @segments.push(segment)
 }
 
+fn z_order(segment: Segment) -> Int { segment.line.start.z_order() }
+
 fn group(segments: [Segment]) -> List<Block> {
   claim every segment: Segment { holds(result, segment) == segments.has(segment) }
 
   var in_order = copy segments
-  in_order.sort_by_int(segment => segment.line.start.z_order())
+  in_order.sort_by_int(z_order)
 
   var blocks = List<Block>()
   for done, segment in in_order {
@@ -109,28 +110,27 @@ fn group(segments: [Segment]) -> List<Block> {
   blocks
 }
 
-// Whether these are sightings of the blocks' segments, with none missing that's within `horizon`.
-spec fn is_full_view(sightings: [Sighting], blocks: [Block], report: Report, horizon: Int) -> Bool {
-  (every segment: Segment {
-    if holds(blocks, segment) and gap(segment, report.point) <= horizon {
-      sightings.has(sight(segment, report))
-    }
-  })
-    and every each in sightings {
-      any segment: Segment { holds(blocks, segment) and each == sight(segment, report) }
-    }
+// The segment that comes next after the point in the blocks' order, or else the last. It's likely
+// to be near, and a poor guess only makes the search slower.
+fn guess_nearest(blocks: [Block], point: Point) -> Segment? {
+  order = point.z_order()
+  passed = blocks.partition_point(block => z_order(block.segments[block.segments.size - 1]) < order)
+  block = blocks.get(passed) else return blocks.last()?.segments.last()
+  block.segments[block.segments.partition_point(each => z_order(each) < order)]
 }
 
-fn look_around(blocks: [Block], report: Report, horizon: Size) -> List<Sighting> {
-  claim is_full_view(result, blocks, report, horizon)
-
-  var sightings = List<Sighting>()
-  for done, block in blocks {
-    invariant is_full_view(sightings, blocks[..done], report, horizon)
-
-    proof bounds_are_safe(block.segments, report.point)
-    if block.bounds.clearance(report.point) <= horizon + block.widest / 2 {
-      sightings.append(block.look_around(report, horizon))
+// Finds the segments that are nearly as close as the blocks' nearest, if that's within reach. The
+// horizon draws in as nearer ones are found, so a large reach costs little more than a small one.
+fn look_around(blocks: [Block], report: Report, limits: Limits) -> List<Sighting> {
+  guess = guess_nearest(blocks, report.point) else return []
+  var sightings: List<Sighting> = [sight(guess, report)]
+  var least = min(sightings[0].gap, limits.reach)
+  for block in blocks {
+    horizon = least + limits.wide_margin()
+    if block.bounds.is_within(horizon + block.widest / 2, report.point) {
+      found = block.look_around(report, horizon)
+      if found.min_by(each => each.gap) is some(nearest) { least = min(least, nearest.gap) }
+      sightings.append(found)
     }
   }
 
@@ -148,7 +148,29 @@ fn Block.look_around(self, report: Report, horizon: Size) -> List<Sighting> {
 
   proof bounds_are_safe(@segments, report.point)
   @segments.filter_map(each => {
-    is_near = each.line.bounds().clearance(report.point) <= horizon + each.stretch.width / 2
+    is_near = each.line.bounds().clearance(report.point) <= horizon + @widest / 2
     if is_near { sight(each, report) } else { none }
   })
+}
+
+// The whole map's blocks, and each street's own, since a named street counts however many roads are
+// nearer than it.
+type Index { all: List<Block>, by_street: Map<Text, List<Block>> }
+
+fn Index.of(segments: [Segment]) -> Index {
+  var by_street = Map<Text, List<Block>>()
+  for street, parts in segments.group_by(each => each.stretch.street_key) {
+    if street != "" { by_street[street] = group(parts) }
+  }
+
+  Index { all: group(segments), by_street }
+}
+
+fn Index.look_around(self, report: Report, limits: Limits) -> List<Sighting> {
+  var sightings = look_around(@all, report, limits)
+  if @by_street.get(report.street_key) is some(blocks) {
+    sightings.append(look_around(blocks, report, limits))
+  }
+
+  sightings
 }

@@ -16,8 +16,11 @@ pub data Limits {
   bridge_margin: Length,  // This is added to the margin beside a bridge.
 }
 
+// The margin beside a bridge, which is the largest that can apply.
+pub fn Limits.wide_margin(self) -> Size { @margin + @bridge_margin }
+
 // No road that's farther than this can affect a verdict.
-pub fn Limits.horizon(self) -> Size { @reach + @margin + @bridge_margin }
+pub fn Limits.horizon(self) -> Size { @reach + @wide_margin() }
 
 // A piece of road as seen from a report. `gap` is the distance to the edge of its pavement, and
 // `is_named` says whether the report named its street.
@@ -183,7 +186,7 @@ pub fn judge(sightings: [Sighting], limits: Limits) -> Verdict {
   if nearest.gap > limits.reach { return :off_network }
 
   // A point has no height to tell a deck from the road below, and a phone's position is poor there.
-  wide_margin = limits.margin + limits.bridge_margin
+  wide_margin = limits.wide_margin()
   is_at_bridge =
     sightings.any(each => each.stretch.is_bridge and each.gap <= nearest.gap + wide_margin)
   margin = if is_at_bridge { wide_margin } else { limits.margin }

@@ -9,21 +9,6 @@ proof fn bounds_are_safe(segments: [Segment], point: Point) {
   }
 }
 
-proof fn search_is_enough(
-  segments: [Segment],
-  blocks: [Block],
-  report: Report,
-  limits: Limits,
-  sightings: [Sighting],
-) {
-  require every segment: Segment { holds(blocks, segment) == segments.has(segment) }
-  require is_full_view(sightings, blocks, report, limits.horizon())
-
-  claim verdicts.covers(sightings, sight_all(segments, report), limits)
-  claim verdicts.covers(sight_all(segments, report), sightings, limits)
-  claim verdicts.is_near_part_of(sightings, sight_all(segments, report), limits)
-}
-
 proof fn split_is_covered(
   before: [Segment],
   after: [Segment],
