@@ -178,6 +178,24 @@ pub proof fn nothing_is_closer_than_its_bounds(line: Line, point: Point) {
   if clearance > 0 { square_exceeds_clearance(line, point, clearance) }
 }
 
+pub proof fn bounds_are_as_near_as_their_lines(bounds: Bounds, line: Line, point: Point) {
+  require bounds.encloses(line.bounds())
+  claim every distance: Int {
+    if line.distance(point) <= distance { bounds.is_within(distance, point) }
+  }
+
+  nothing_is_closer_than_its_bounds(line, point)
+  some_place_is_as_near(line, point)
+  nearest_to_is_nearest(
+    bounds,
+    line,
+    line.foot(point),
+    line.scale(),
+    point,
+    line.distance(point) + 1,
+  )
+}
+
 // Interleaves the bits of x and y. Points that are close in this order tend to be close on the map.
 pub fn Point.z_order(self) -> Int {
   (x, y) = (@x + 1_000_000_000, @y + 1_000_000_000)

@@ -136,10 +136,67 @@ proof fn doubt_gives_the_reason(
   claim doubt(nearest, rivals, margin, is_at_bridge) == reason_for(sightings, limits, nearest)
 }
 
-// Whether `near` is `all` without some of the sightings that are beyond the horizon.
+// Whether `nearer` keeps `sighting` from being a candidate. Only its own street can do that to a
+// named one.
+pub spec fn overshadows(nearer: Sighting, sighting: Sighting, limits: Limits) -> Bool {
+  nearer.gap + limits.wide_margin() < sighting.gap and (nearer.is_named or not sighting.is_named)
+}
+
+// Whether `near` has this sighting, or can do without it.
+pub spec fn accounts_for(near: [Sighting], sighting: Sighting, limits: Limits) -> Bool {
+  near.has(sighting)
+    or sighting.gap > limits.horizon()
+    or any nearer in near { overshadows(nearer, sighting, limits) }
+}
+
+// Whether `near` is `all` without some of the sightings that can't affect a verdict.
 pub spec fn is_near_part_of(near: [Sighting], all: [Sighting], limits: Limits) -> Bool {
-  (every each in near { all.has(each) }) and every each in all {
-    if each.gap <= limits.horizon() { near.has(each) }
+  (every each in near { all.has(each) }) and every each in all { accounts_for(near, each, limits) }
+}
+
+proof fn same_candidates(near: [Sighting], all: [Sighting], limits: Limits, nearest: Sighting) {
+  require is_near_part_of(near, all, limits), nearest.gap <= limits.reach
+  require is_nearest(near, nearest)
+
+  claim is_nearest(all, nearest)
+  claim is_beside_bridge(all, limits, nearest.gap) == is_beside_bridge(near, limits, nearest.gap)
+  claim every each in all {
+    is_candidate(all, limits, nearest.gap, each)
+      == (near.has(each) and is_candidate(near, limits, nearest.gap, each))
+  }
+}
+
+proof fn same_rivals(near: [Sighting], all: [Sighting], limits: Limits, nearest: Sighting) {
+  require is_near_part_of(near, all, limits), nearest.gap <= limits.reach
+  require is_nearest(near, nearest)
+
+  claim is_nearest(all, nearest)
+  claim is_unrivaled(all, limits, nearest) == is_unrivaled(near, limits, nearest)
+
+  same_candidates(near, all, limits, nearest)
+}
+
+pub proof fn near_part_is_enough(
+  near: [Sighting],
+  all: [Sighting],
+  limits: Limits,
+  verdict: Verdict,
+) {
+  require is_near_part_of(near, all, limits), verdict.follows_from(near, limits)
+  claim verdict.follows_from(all, limits)
+
+  prove every each in all {
+    if each.gap <= limits.reach and is_nearest(all, each) {
+      near.has(each) and is_nearest(near, each)
+    }
+  }
+
+  prove every each in near {
+    if each.gap <= limits.reach and is_nearest(near, each) {
+      is_nearest(all, each) and is_unrivaled(all, limits, each) == is_unrivaled(near, limits, each)
+    }
+  } by {
+    same_rivals(near, all, limits, each)
   }
 }
 
@@ -154,6 +211,8 @@ proof fn same_review(
   require is_near_part_of(near, all, limits), nearest.gap <= limits.reach
   require is_fair_review(why, listed, near, limits, nearest)
   claim is_fair_review(why, listed, all, limits, nearest)
+
+  same_candidates(near, all, limits, nearest)
 }
 
 pub proof fn same_description(near: [Sighting], all: [Sighting], limits: Limits, verdict: Verdict) {
