@@ -184,7 +184,6 @@ pub proof fn bounds_are_as_near_as_their_lines(bounds: Bounds, line: Line, point
     if line.distance(point) <= distance { bounds.is_within(distance, point) }
   }
 
-  nothing_is_closer_than_its_bounds(line, point)
   some_place_is_as_near(line, point)
   nearest_to_is_nearest(
     bounds,

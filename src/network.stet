@@ -152,7 +152,6 @@ fn look_around(blocks: [Block], report: Report, limits: Limits) -> List<Sighting
   var sightings: List<Sighting> = [sight(guess, report)]
   var least = min(sightings[0].gap, limits.reach)
   for done, block in blocks {
-    invariant is_view_of(sightings, blocks, report)
     invariant is_full_view(sightings, blocks[..done], report, least + limits.wide_margin())
     invariant least == limits.reach or any seen in sightings { seen.gap == least }
 
@@ -218,7 +217,6 @@ fn Index.of(segments: [Segment]) -> Index {
       }
     }
 
-    prove every each in parts { segments.has(each) and each.stretch.street_key == street }
     if street != "" { by_street[street] = group(parts) }
   }
 

@@ -332,7 +332,6 @@ pub proof fn a_larger_accuracy_only_adds_doubt(
   }
 
   view = sight_all(segments, before[i])
-  prove sight_all(segments, after[i]) == view
   if route(segments, after, limits)[i] is :assigned(shown) {
     (narrow, wide) = (limits_for(before[i], limits), limits_for(after[i], limits))
     verdicts.narrower_margin_keeps_owner(view, narrow, wide, shown.stretch.owner)

@@ -139,12 +139,9 @@ proof fn place_is_no_nearer(start: Int, end: Int, n: Int, d: Int, nearest: Int) 
   claim square(d * start + n * (end - start)) >= d * d * square(nearest)
 
   place = d * start + n * (end - start)
-  prove place == (d - n) * start + n * end
   if nearest > 0 {
-    prove place >= d * nearest
     squares_keep_order(d * nearest, place)
   } else if nearest < 0 {
-    prove place <= d * nearest
     squares_keep_order(-d * nearest, -place)
   }
 }

@@ -154,28 +154,6 @@ pub spec fn is_near_part_of(near: [Sighting], all: [Sighting], limits: Limits) -
   (every each in near { all.has(each) }) and every each in all { accounts_for(near, each, limits) }
 }
 
-proof fn same_candidates(near: [Sighting], all: [Sighting], limits: Limits, nearest: Sighting) {
-  require is_near_part_of(near, all, limits), nearest.gap <= limits.reach
-  require is_nearest(near, nearest)
-
-  claim is_nearest(all, nearest)
-  claim is_beside_bridge(all, limits, nearest.gap) == is_beside_bridge(near, limits, nearest.gap)
-  claim every each in all {
-    is_candidate(all, limits, nearest.gap, each)
-      == (near.has(each) and is_candidate(near, limits, nearest.gap, each))
-  }
-}
-
-proof fn same_rivals(near: [Sighting], all: [Sighting], limits: Limits, nearest: Sighting) {
-  require is_near_part_of(near, all, limits), nearest.gap <= limits.reach
-  require is_nearest(near, nearest)
-
-  claim is_nearest(all, nearest)
-  claim is_unrivaled(all, limits, nearest) == is_unrivaled(near, limits, nearest)
-
-  same_candidates(near, all, limits, nearest)
-}
-
 pub proof fn near_part_is_enough(
   near: [Sighting],
   all: [Sighting],
@@ -195,8 +173,6 @@ pub proof fn near_part_is_enough(
     if each.gap <= limits.reach and is_nearest(near, each) {
       is_nearest(all, each) and is_unrivaled(all, limits, each) == is_unrivaled(near, limits, each)
     }
-  } by {
-    same_rivals(near, all, limits, each)
   }
 }
 
@@ -211,8 +187,6 @@ proof fn same_review(
   require is_near_part_of(near, all, limits), nearest.gap <= limits.reach
   require is_fair_review(why, listed, near, limits, nearest)
   claim is_fair_review(why, listed, all, limits, nearest)
-
-  same_candidates(near, all, limits, nearest)
 }
 
 pub proof fn same_description(near: [Sighting], all: [Sighting], limits: Limits, verdict: Verdict) {
