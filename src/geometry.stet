@@ -161,8 +161,7 @@ pub fn Bounds.clearance(self, point: Point) -> Int {
   max(max(@left - point.x, point.x - @right), max(@bottom - point.y, point.y - @top))
 }
 
-// Whether any of the rectangle is at most `distance` away. The first test is just a quicker way
-// out.
+// Whether any of the rectangle is at most `distance` away. The first test is only for speed.
 pub fn Bounds.is_within(self, distance: Int, point: Point) -> Bool {
   @clearance(point) <= distance and point.distance(@nearest_to(point)) <= distance
 }

@@ -178,6 +178,8 @@ fn Block.look_around(self, report: Report, horizon: Size) -> List<Sighting> {
 
   proof bounds_are_safe(@segments, report.point)
   @segments.filter_map(each => {
+    // This uses the block's width, since fetching each stretch's own would double the search's
+    // time.
     is_near = each.line.bounds().clearance(report.point) <= horizon + @widest / 2
     if is_near { sight(each, report) } else { none }
   })
