@@ -1,7 +1,7 @@
 # Notes
 
 ## Open questions
-- **Is 2 cm right for an accuracy of 0 or 0.01?** An accuracy takes the place of `--margin` even if it's smaller, but below 2 cm a rounded split could move a report between owners, against rule 1. So it counts as 2 cm, as `--margin` does. If the app writes 0 when it doesn't know, it has to leave the cell blank instead.
+- **Is it enough that rule 15 goes by the column that CSV reads a quote in?** Two stray quotes on one line join the cells between them, so a third may open in an extra column, though it was typed under another. Under `report,x,y,street,notes,accuracy`, the rows `P1,20,100,",","` and `P2,,,,6",` are one valid row with a note of two lines, and P2 vanishes. Only refusing such notes would stop that, so it's left to the check on extra columns.
 
 ## Rules that must always hold
 1. Splitting a straight road at a point along it never changes who is responsible for a report. A split that's rounded to a centimeter may move a report that's right at a limit into or out of review, or across the reach, but never between owners.
@@ -25,7 +25,6 @@
 ## Other rules
 - One bad row refuses its whole file, with the line number, and nothing is assigned. That includes a repeated report id, a stretch that doesn't start where its road's last one ended, and a roads file with no roads.
 - A line break is an LF or a CR, even at either end of a cell. Quotes that don't make valid CSV at all are refused with the line where that shows, which may be below the row's first.
-- A quote's column is the one that CSV reads it in. Two stray quotes on one line join the cells between them, so a third may open in an extra column, though it was typed under another.
 - An extra column's cell may have several lines, in quotes. But if a report's row has two lines that each look like a report, with a whole row's commas and two numbers, a stray quote must have joined them, and it's a bad row.
 - Columns may be in any order and case, and extra ones are ignored, even if they share a name. `bridge` is yes, no or blank.
 - The reports file needn't have an `accuracy` column, but mustn't have two. An accuracy is blank, or a number of meters that isn't negative.
@@ -36,7 +35,7 @@
 - A stretch's pavement has round ends, which reach half a width past where it stops.
 - The reach is 25 m, the margin 3 m and the bridge margin 5 m, unless the options say otherwise.
 - A report's margin is its accuracy, whether that's larger or smaller than `--margin`, or else `--margin`. That goes for close calls, a named street's closest part and bridges, where the bridge margin is still added. An accuracy has no effect on the reach, the radius or the old lookup's choice.
-- A `--margin` or an accuracy below 2 cm counts as 2 cm, which keeps rule 1 for a rounded split.
+- A `--margin` or an accuracy below 2 cm counts as 2 cm, which keeps rule 1 for a rounded split. An accuracy of 0 is trusted like any other, so an unknown one must be a blank.
 - A map point has no height, so a report on a deck above another owner's road goes to review.
 - A report is beside a bridge if any bridge, whoever owns it, is at most both margins farther than the nearest road.
 - A rival road counts even if it's just out of reach, as long as the nearest road isn't.

@@ -45,7 +45,7 @@ A report's street may be blank. So may its `accuracy`, which is how many meters 
     P1,35.2,101.5,Mill Ln,12
     P2,80,99,,
 
-An accuracy takes the place of `--margin` for that report, whether it's larger or smaller. It's rounded to a centimeter, and anything but a number from 0 to 10,000,000 is a bad row. Leave it blank if it isn't known, since 0 means that the position is exact.
+An accuracy takes the place of `--margin` for that report, whether it's larger or smaller. It's rounded to a centimeter, and anything but a number from 0 to 10,000,000 is a bad row. Leave it blank if it isn't known, since 0 means that the position is as exact as it can be. Anything below 2 cm counts as 2 cm.
 
 Two stray quotes, such as ditto marks, can make one cell of the rows between them. So in the roads, reports and decisions files, a line break is a bad row if it's anywhere in the header, or in a cell of a column that the program reads, other than `centerline`. The error gives the file and the line where the row starts.
 
@@ -150,8 +150,9 @@ The C lookup runs in a sandbox. If it named a road or a segment that doesn't exi
 ## What's only tested
 src/model.tests compares all that `assign`, `compare` and `dispatch` print with a plain version, on small generated maps. That and the other tests cover:
 - Reading the files and options (including that a blank or missing accuracy is read as none), passing them to the proved functions, the default limits, matching street names, printing and exit codes.
-- That a stray quote that opens in the header, or in a column that the program reads, never makes a report or an answer vanish.
+- That a stray quote that opens in the header, or in a column that the program reads, never makes a report or an answer vanish. That goes by the column that CSV reads it in (see the open question in NOTES.md).
 - That swapping a period for a space, or one apostrophe for another, never changes which street a report names.
+- That a large reach takes about as long as the default, even if a report is far from every road, or names a street that's far away or missing.
 - That memory doesn't grow with a name's length times the number of points.
 - The exact distance to the pavement's edge, and which roads are marked as named.
 - The order of a review's candidates, that none is repeated, and which of several equally near roads is shown.
@@ -162,6 +163,6 @@ src/model.tests compares all that `assign`, `compare` and `dispatch` print with 
 - That the C lookup picks the closest midpoint and the segment that holds it, and that `compare` counts and lists each report under the right heading.
 - That no report in the made-up town is assigned to anyone but the owner it was made up for.
 
-On 100,000 roads and 200,000 reports, `assign` takes about 3 seconds and 120 MB. Its time grows faster than the files do, and four times as much of both takes about 18 seconds. At the first size `dispatch` takes about as long as `assign`, whatever the radius, and `compare` takes about 20 seconds, since the old lookup tries every road for each report.
+On 100,000 roads and 200,000 reports, `assign` takes about 3 seconds and 140 MB, whatever the reach. Its time grows faster than the files do, and four times as much of both takes about 18 seconds. At the first size `dispatch` takes about as long as `assign`, whatever the reach and the radius, and `compare` takes about 20 seconds, since the old lookup tries every road for each report.
 
-Accuracies of up to 15 m make little difference to those figures. But a review lists every road that's nearly as close, so a very poor accuracy makes a long row. On that map, one of 2 km lists about 40 KB of roads. One of 10,000 km lists them all, which is 4.5 MB, and adds about 0.2 seconds and 7 MB to `assign`, or 16 MB to `compare`.
+Accuracies of up to 15 m make little difference to those figures. But a review lists every road that's nearly as close, so a very poor accuracy makes a long row. On that map, one of 2 km lists about 40 KB of roads. One of 10,000 km lists them all, which is 4.5 MB, and adds about 0.2 seconds and 20 MB to `assign`, or 35 MB to `compare`.
