@@ -1,8 +1,5 @@
 # Notes
 
-## Open questions
-- **Is it enough that rule 15 goes by the column that CSV reads a quote in?** Two stray quotes on one line join the cells between them, so a third may open in an extra column, though it was typed under another. Under `report,x,y,street,notes,accuracy`, the rows `P1,20,100,",","` and `P2,,,,6",` are one valid row with a note of two lines, and P2 vanishes. Only refusing such notes would stop that, so it's left to the check on extra columns.
-
 ## Rules that must always hold
 1. Splitting a straight road at a point along it never changes who is responsible for a report. A split that's rounded to a centimeter may move a report that's right at a limit into or out of review, or across the reach, but never between owners.
 2. A report that's nearly as close to two owners' roads always goes to review, whatever street it names, unless both roads are out of reach.
@@ -18,7 +15,7 @@
 12. A report with no accuracy is decided with `--margin`, just as if the file had no such column.
 13. One report's accuracy never changes another report's verdict.
 14. Making a report's accuracy figure larger never takes it out of review, and never assigns it to a different owner.
-15. A stray quote that opens in the header, or in a column that the program reads, never makes a report or an answer vanish.
+15. A stray quote that opens in the header, or in a column that the program reads, never makes a report or an answer vanish. This goes by the column that CSV reads the quote in, which may not be the one that it was typed under, if two other quotes on its line have joined some cells.
 16. Swapping a period for a space, or one apostrophe for another, never changes which street a report names.
 17. What `assign` printed, left untouched, never settles a review, whatever has changed since.
 

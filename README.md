@@ -150,7 +150,7 @@ The C lookup runs in a sandbox. If it named a road or a segment that doesn't exi
 ## What's only tested
 src/model.tests compares all that `assign`, `compare` and `dispatch` print with a plain version, on small generated maps. That and the other tests cover:
 - Reading the files and options (including that a blank or missing accuracy is read as none), passing them to the proved functions, the default limits, matching street names, printing and exit codes.
-- That a stray quote that opens in the header, or in a column that the program reads, never makes a report or an answer vanish. That goes by the column that CSV reads it in (see the open question in NOTES.md).
+- That a stray quote that opens in the header, or in a column that the program reads, never makes a report or an answer vanish. That goes by the column that CSV reads it in.
 - That swapping a period for a space, or one apostrophe for another, never changes which street a report names.
 - That a large reach takes about as long as the default, even if a report is far from every road, or names a street that's far away or missing.
 - That memory doesn't grow with a name's length times the number of points.
