@@ -1,21 +1,12 @@
 // These tests run the real main on reports that say how accurate they are.
 import server/scenarios { CommandResult, run_command, write_file }
-import ./main
+import ./scenes { with_files }
 
 const parallel_roads = """
   road,street,owner,width,bridge,centerline
   R1,Mill Lane,City,8,no,"LINESTRING (0 100, 400 100)"
   R2,Quarry Road,County,8,no,"LINESTRING (0 120, 200 120)"
   """
-
-fn with_files(roads_file: Str, reports_file: Str, scene: fn()) {
-  scenarios.run(
-    main.main,
-    autostart: false,
-    files: [("roads.csv", roads_file), ("reports.csv", reports_file)],
-    scene,
-  )
-}
 
 test "an accuracy takes the place of the margin, whether it's larger or smaller" with scenarios {
   reports_file = """
@@ -30,7 +21,7 @@ test "an accuracy takes the place of the margin, whether it's larger or smaller"
     P8,50,106,,7.996
     """
   with_files(parallel_roads, reports_file, () => {
-    expect run_command("assign roads.csv reports.csv") == CommandResult {
+    expect run_command("assign roads reports") == CommandResult {
       stdout: """
         report,status,owner,road,street,meters,reason,candidates
         P1,review,,,,,close to two owners' roads,"City (R1 Mill Lane, 5.00 m) or County (R2 Quarry Road, 7.00 m)"
@@ -56,7 +47,7 @@ test "--margin applies where the cell is blank, and the column may be anywhere" 
     15,P4,50,102,
     """
   with_files(parallel_roads, reports_file, () => {
-    expect run_command("assign roads.csv reports.csv --margin 10") == CommandResult {
+    expect run_command("assign roads reports --margin 10") == CommandResult {
       stdout: """
         report,status,owner,road,street,meters,reason,candidates
         P1,assigned,City,R1,Mill Lane,2.00,,
@@ -85,7 +76,7 @@ test "the bridge margin is added to an accuracy" with scenarios {
     P6,50.00,100.00,,10.99
     """
   with_files(roads_file, reports_file, () => {
-    expect run_command("assign roads.csv reports.csv") == CommandResult {
+    expect run_command("assign roads reports") == CommandResult {
       stdout: """
         report,status,owner,road,street,meters,reason,candidates
         P1,review,,,,,at a bridge,"City (R1 Mill Lane, 3.00 m) or State (R3 Bypass, 9.00 m)"
@@ -117,7 +108,7 @@ test "an accuracy widens a named street's closest part, but not the reach" with 
     P6,184.00,112.00,,8.00
     """
   with_files(roads_file, reports_file, () => {
-    expect run_command("assign roads.csv reports.csv") == CommandResult {
+    expect run_command("assign roads reports") == CommandResult {
       stdout: """
         report,status,owner,road,street,meters,reason,candidates
         P1,off-network,,,,,,
@@ -143,19 +134,18 @@ test "dispatch goes by each report's accuracy, and keeps its radius" with scenar
     P6,54.00,104.00,,
     """
   with_files(parallel_roads, reports_file, () => {
-    write_file("decisions.csv", "report,owner\nP1,County\n")
-    expect run_command("dispatch roads.csv reports.csv --decisions decisions.csv")
-      == CommandResult {
-        stdout: """
-          status,owner,road,street,x,y,count,reports
-          job,City,R1,Mill Lane,50.00,109.00,2,P3 and P6
-          job,City,R1,Mill Lane,62.00,109.00,1,P4
-          job,County,R2,Quarry Road,50.00,106.00,1,P1
-          job,County,R2,Quarry Road,52.00,119.00,1,P2
-          review,,,,100.00,100.00,1,P5
+    write_file("decisions", "report,owner\nP1,County\n")
+    expect run_command("dispatch roads reports --decisions decisions") == CommandResult {
+      stdout: """
+        status,owner,road,street,x,y,count,reports
+        job,City,R1,Mill Lane,50.00,109.00,2,P3 and P6
+        job,City,R1,Mill Lane,62.00,109.00,1,P4
+        job,County,R2,Quarry Road,50.00,106.00,1,P1
+        job,County,R2,Quarry Road,52.00,119.00,1,P2
+        review,,,,100.00,100.00,1,P5
 
-          """,
-      }
+        """,
+    }
   })
 }
 
@@ -167,7 +157,7 @@ test "compare goes by each report's accuracy, and the old lookup doesn't" with s
     P3,350.00,100.00,,
     """
   with_files(parallel_roads, reports_file, () => {
-    expect run_command("compare roads.csv reports.csv") == CommandResult {
+    expect run_command("compare roads reports") == CommandResult {
       stdout: """
         Reports
         3  in all
@@ -192,9 +182,9 @@ test "compare goes by each report's accuracy, and the old lookup doesn't" with s
 test "a negative accuracy is a bad row" with scenarios {
   with_files(parallel_roads, "report,x,y,street,accuracy\nP1,50,100,,5\nP2,60,100,,-1\n", () => {
     command = each("assign", "compare", "dispatch")
-    expect run_command("{command} roads.csv reports.csv") == CommandResult {
+    expect run_command("{command} roads reports") == CommandResult {
       exit_code: 1,
-      stderr: "potholes: reports.csv: line 3: "
+      stderr: "potholes: reports: line 3: "
         + "accuracy must be blank or a number of meters, from 0 to 10,000,000\n",
     }
   })
@@ -202,9 +192,9 @@ test "a negative accuracy is a bad row" with scenarios {
 
 test "a header with two accuracy columns is refused" with scenarios {
   with_files(parallel_roads, "report,x,y,street,accuracy,ACCURACY\nP1,50,100,,5,5\n", () => {
-    expect run_command("assign roads.csv reports.csv") == CommandResult {
+    expect run_command("assign roads reports") == CommandResult {
       exit_code: 1,
-      stderr: "potholes: reports.csv: line 1: the header has more than one column named accuracy\n",
+      stderr: "potholes: reports: line 1: the header has more than one column named accuracy\n",
     }
   })
 }
@@ -219,7 +209,7 @@ test "an accuracy of less than 2 cm counts as 2 cm" with scenarios {
   accuracy = each("0", "0.01", "0.02")
   reports_file = "report,x,y,street,accuracy\nP1,99.98,0,,{accuracy}\nP2,99.97,0,,{accuracy}\n"
   with_files(roads_file, reports_file, () => {
-    output = run_command("assign roads.csv reports.csv").stdout
+    output = run_command("assign roads reports").stdout
     expect output.contains("\nP1,review,") and output.contains("\nP2,assigned,City,")
   })
 }

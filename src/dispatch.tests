@@ -1,6 +1,6 @@
 // These tests run the real main's `dispatch` on a simulated machine.
 import server/scenarios { CommandResult, run_command, write_file }
-import ./main
+import ./scenes { with_files }
 
 const roads_file = """
   road,street,owner,width,bridge,centerline
@@ -12,15 +12,6 @@ const roads_file = """
   """
 
 const header_line = "status,owner,road,street,x,y,count,reports\n"
-
-fn with_reports(reports_file: Str, scene: fn()) {
-  scenarios.run(
-    main.main,
-    autostart: false,
-    files: [("roads", roads_file), ("reports", reports_file)],
-    scene,
-  )
-}
 
 test "jobs come first, by owner and size, and then reviews and reports off the network"
     with scenarios {
@@ -37,7 +28,7 @@ test "jobs come first, by owner and size, and then reviews and reports off the n
     P9,200,100,
     P10,70,100,
     """
-  with_reports(reports_file, () => {
+  with_files(roads_file, reports_file, () => {
     expect run_command("dispatch roads reports") == CommandResult {
       stdout: """
         status,owner,road,street,x,y,count,reports
@@ -69,7 +60,7 @@ test "a report joins the nearest job within 10 m, or the earlier of two" with sc
     P8,50,28,
     P9,50.4,10,
     """
-  with_reports(reports_file, () => {
+  with_files(roads_file, reports_file, () => {
     expect run_command("dispatch roads reports") == CommandResult {
       stdout: """
         status,owner,road,street,x,y,count,reports
@@ -84,7 +75,7 @@ test "a report joins the nearest job within 10 m, or the earlier of two" with sc
 }
 
 test "the radius is an option, beside those of assign" with scenarios {
-  with_reports("report,x,y,street\nP1,10,100,\nP2,30,105,", () => {
+  with_files(roads_file, "report,x,y,street\nP1,10,100,\nP2,30,105,", () => {
     expect run_command("dispatch roads reports --radius {each("20.61", "10000000")}").stdout
       == "{header_line}job,City,R1,Mill Lane,10.00,100.00,2,P1 and P2\n"
     expect run_command("dispatch roads reports --radius {each("0", "20.6")}").stdout
@@ -94,7 +85,7 @@ test "the radius is an option, beside those of assign" with scenarios {
 }
 
 test "a bad radius exits with 2, and assign doesn't take one" with scenarios {
-  with_reports("report,x,y,street\n", () => {
+  with_files(roads_file, "report,x,y,street\n", () => {
     expect run_command(
       "dispatch roads reports --radius={each("-1", "10000000.01", "far")}"
     ).exit_code == 2
@@ -103,13 +94,14 @@ test "a bad radius exits with 2, and assign doesn't take one" with scenarios {
 }
 
 test "a day with no reports has just the header" with scenarios {
-  with_reports("report,x,y,street\n", () => {
+  with_files(roads_file, "report,x,y,street\n", () => {
     expect run_command("dispatch roads reports") == CommandResult { stdout: header_line }
   })
 }
 
 test "owners go by character codes, and cells are guarded" with scenarios {
-  with_reports("report,x,y,street\n=1,20,100,\n=2,350,100,\n=3,350,110,\n=4,120,-1.5,", () => {
+  reports_file = "report,x,y,street\n=1,20,100,\n=2,350,100,\n=3,350,110,\n=4,120,-1.5,"
+  with_files(roads_file, reports_file, () => {
     write_file(
       "roads",
       roads_file.replace("City", "Évry").replace("County", "county").replace("Port", "@Port"),
@@ -157,7 +149,7 @@ test "a reviewer's answer makes a report part of a job" with scenarios {
     P7,review,Port,,,,names another owner's street,"County (R1 Mill Lane, 0.00 m) or Port (R4 Depot Lane, 8.00 m, named)"
     P8,assigned,County,R1,Mill Lane,0.00,,
     """
-  with_reports(days_reports, () => {
+  with_files(roads_file, days_reports, () => {
     expect run_with_decisions(decisions) == CommandResult {
       stdout: """
         status,owner,road,street,x,y,count,reports
@@ -174,7 +166,7 @@ test "a reviewer's answer makes a report part of a job" with scenarios {
 }
 
 test "a decided report is on its owner's first candidate" with scenarios {
-  with_reports("report,x,y,street\nP1,52,105,", () => {
+  with_files(roads_file, "report,x,y,street\nP1,52,105,", () => {
     write_file("roads", "{roads_file}\nR5,,Parks,2,,\"LINESTRING (52 105, 52 150)\"")
     expect run_with_decisions("report,owner\nP1,City").stdout
       == "{header_line}job,City,R2,Ash Avenue,52.00,105.00,1,P1\n"
@@ -182,7 +174,7 @@ test "a decided report is on its owner's first candidate" with scenarios {
 }
 
 test "blank owners, other days' reports and repeats change nothing" with scenarios {
-  with_reports(days_reports, () => {
+  with_files(roads_file, days_reports, () => {
     more = each("P1,", "P6,\u{a0}", "P99,Water", ",City", "p1,City", " P1 , State ", "P2,City")
     expected = run_with_decisions("report,owner\nP1,State")
     expect expected.exit_code == 0
@@ -208,7 +200,7 @@ test "the first bad decision is named, and no list is printed" with scenarios {
     ("\nP6,City", "line 3: report P6 can't go to City, since it's off the network"),
   )
 
-  with_reports(days_reports, () => {
+  with_files(roads_file, days_reports, () => {
     expect run_with_decisions("report,owner\n{rows}\n")
       == CommandResult { exit_code: 1, stderr: "potholes: decisions: {problem}\n" }
   })
@@ -217,7 +209,7 @@ test "the first bad decision is named, and no list is printed" with scenarios {
 const stale_problem = "it needs review, and this row's status is assigned"
 
 test "what assign printed before an accuracy was corrected is refused" with scenarios {
-  with_reports("report,x,y,street,accuracy\nP1,190,100,,1\n", () => {
+  with_files(roads_file, "report,x,y,street,accuracy\nP1,190,100,,1\n", () => {
     printed = run_command("assign roads reports").stdout
     write_file("reports", "report,x,y,street,accuracy\nP1,190,100,,15\n")
     expect run_with_decisions(printed) == CommandResult {
@@ -235,7 +227,8 @@ test "an assigned row is refused for a review, even if another row answers it" w
     P3,assigned,City,R1,Mill Lane,0.00,,
     {each("", "P3,review,City,,,,,")}
     """
-  with_reports("report,x,y,street,accuracy\nP1,20,100,,1\nP2,200,100,,1\nP3,190,100,,15\n", () => {
+  reports_file = "report,x,y,street,accuracy\nP1,20,100,,1\nP2,200,100,,1\nP3,190,100,,15\n"
+  with_files(roads_file, reports_file, () => {
     expect run_with_decisions(decisions) == CommandResult {
       exit_code: 1,
       stderr: "potholes: decisions: line 4: report P3 can't go to City, since {stale_problem}\n",
@@ -244,7 +237,7 @@ test "an assigned row is refused for a review, even if another row answers it" w
 }
 
 test "a decisions file has to be there, and have its columns" with scenarios {
-  with_reports(days_reports, () => {
+  with_files(roads_file, days_reports, () => {
     expect run_command("dispatch roads reports --decisions x")
       == CommandResult { exit_code: 2, stderr: "potholes: \"x\": no such file or folder\n" }
     expect run_with_decisions("report,crew\nP1,City") == CommandResult {
@@ -266,7 +259,7 @@ test "a crew gets just its own jobs" with scenarios {
     ,desk,P3
     County,desk,P4
     """
-  with_reports(days_reports, () => {
+  with_files(roads_file, days_reports, () => {
     expect run_with_decisions(decisions, "--owner City --radius 2") == CommandResult {
       stdout: """
         status,owner,road,street,x,y,count,reports
@@ -280,7 +273,7 @@ test "a crew gets just its own jobs" with scenarios {
 }
 
 test "--owner has to own a road, but needn't have a job" with scenarios {
-  with_reports(days_reports, () => {
+  with_files(roads_file, days_reports, () => {
     expect run_command("dispatch roads reports --owner city")
       == CommandResult { exit_code: 2, stderr: "potholes: roads: no road's owner is city\n" }
     expect run_command("dispatch roads reports --owner=").exit_code == 2
@@ -290,7 +283,7 @@ test "--owner has to own a road, but needn't have a job" with scenarios {
 }
 
 test "a bad decision stops every crew's list" with scenarios {
-  with_reports(days_reports, () => {
+  with_files(roads_file, days_reports, () => {
     result = run_with_decisions("report,owner\nP6,City", "--owner County")
     expect result.exit_code == 1 and result.stdout == ""
   })

@@ -1,5 +1,6 @@
 // These tests run the real main on a simulated machine.
 import server/scenarios { CommandResult, run_command, write_file }
+import ./scenes { with_files }
 
 const roads_file = """
   road,street,owner,width,bridge,centerline
@@ -16,17 +17,8 @@ const reports_file = """
   4,500,500,Mill Lane
   """
 
-fn with_tool(scene: fn()) {
-  scenarios.run(
-    main,
-    autostart: false,
-    files: [("roads", roads_file), ("reports", reports_file)],
-    scene,
-  )
-}
-
 test "assign prints one row for each report" with scenarios {
-  with_tool(() => {
+  with_files(roads_file, reports_file, () => {
     expect run_command("assign roads reports") == CommandResult {
       stdout: """
         report,status,owner,road,street,meters,reason,candidates
@@ -42,7 +34,7 @@ test "assign prints one row for each report" with scenarios {
 
 // Mill Lane's midpoint is on the county's part, so report 2 reaches the right crew.
 test "compare lists the wrong crews and the reports that it sets aside" with scenarios {
-  with_tool(() => {
+  with_files(roads_file, reports_file, () => {
     expect run_command("compare roads reports") == CommandResult {
       stdout: """
         Reports
@@ -70,7 +62,7 @@ test "compare lists the wrong crews and the reports that it sets aside" with sce
 }
 
 test "the wrong road of the right owner isn't a wrong crew" with scenarios {
-  with_tool(() => {
+  with_files(roads_file, reports_file, () => {
     write_file("roads", roads_file.replace("Parks", "City"))
     output = run_command("compare roads reports").stdout
     expect output.contains("3  went to the right crew") and not output.contains("Wrong crew")
@@ -78,14 +70,14 @@ test "the wrong road of the right owner isn't a wrong crew" with scenarios {
 }
 
 test "a day with no reports has nothing to list" with scenarios {
-  with_tool(() => {
+  with_files(roads_file, reports_file, () => {
     write_file("reports", "report,x,y,street\n")
     expect run_command("compare roads reports").stdout.ends_with("0  off the network\n")
   })
 }
 
 test "the made-up town's files can be compared" with scenarios {
-  with_tool(() => {
+  with_files(roads_file, reports_file, () => {
     write_file("roads", run_command("town-roads --side 2").stdout)
     write_file("reports", run_command("town-reports --side 2 --count 25 --seed 3").stdout)
     expect run_command("compare roads reports").stdout.starts_with("Reports\n25  in all\n")
@@ -93,7 +85,7 @@ test "the made-up town's files can be compared" with scenarios {
 }
 
 test "the limits are options" with scenarios {
-  with_tool(() => {
+  with_files(roads_file, reports_file, () => {
     expect run_command("assign roads reports --margin 0.99").stdout.contains("\n3,assigned,Parks,")
     expect run_command("assign roads reports --reach 0.5").stdout.contains("\n1,off-network,")
     expect run_command("assign roads reports --margin=-1").exit_code == 2
@@ -119,7 +111,7 @@ test "an option that's given twice exits with 2, and prints no results" with sce
     ("town-reports", "--seed", "1", "2"),
   )
 
-  with_tool(() => {
+  with_files(roads_file, reports_file, () => {
     write_file("a.csv", "report,owner\n3,City\n")
     write_file("b.csv", "report,owner\n3,Parks\n")
     result = run_command("{command} {option} {first} {option}{each(" ", "=")}{each(second, first)}")
@@ -130,7 +122,7 @@ test "an option that's given twice exits with 2, and prints no results" with sce
 
 // Each report is right at one of the limits, or a centimeter past it.
 test "by default the reach is 25 m, the margin 3 m and the bridge margin 5 m" with scenarios {
-  with_tool(() => {
+  with_files(roads_file, reports_file, () => {
     write_file(
       "roads",
       """
@@ -168,7 +160,7 @@ test "by default the reach is 25 m, the margin 3 m and the bridge margin 5 m" wi
 }
 
 test "a margin of less than 2 cm counts as 2 cm" with scenarios {
-  with_tool(() => {
+  with_files(roads_file, reports_file, () => {
     write_file("reports", "report,x,y,street\n1,100,4.02,\n2,100,4.03,")
     output = run_command("assign roads reports --margin {each("0", "0.01", "0.02")}").stdout
     expect output.contains("\n1,review,") and output.contains("\n2,assigned,Parks,")
@@ -177,7 +169,7 @@ test "a margin of less than 2 cm counts as 2 cm" with scenarios {
 
 test "a report that names another owner's street goes to review, however it's typed"
     with scenarios {
-  with_tool(() => {
+  with_files(roads_file, reports_file, () => {
     write_file(
       "roads",
       """
@@ -229,7 +221,7 @@ test "a report that names another owner's street goes to review, however it's ty
 }
 
 test "a bad file is named, and nothing is assigned" with scenarios {
-  with_tool(() => {
+  with_files(roads_file, reports_file, () => {
     write_file("twice", "{reports_file}\n2,0,0,")
     expect run_command("assign roads twice")
       == CommandResult { exit_code: 1, stderr: "potholes: twice: line 6: report 2 appears twice\n" }
@@ -244,7 +236,7 @@ test "a bad file is named, and nothing is assigned" with scenarios {
 }
 
 test "ditto marks don't make the reports between them vanish" with scenarios {
-  with_tool(() => {
+  with_files(roads_file, reports_file, () => {
     write_file(
       "reports",
       """
@@ -263,7 +255,7 @@ test "ditto marks don't make the reports between them vanish" with scenarios {
 }
 
 test "an id can't run as a formula in a spreadsheet" with scenarios {
-  with_tool(() => {
+  with_files(roads_file, reports_file, () => {
     write_file("reports", "report,x,y,street\n=1+1,40,0,")
     expect run_command("assign roads reports").stdout.contains("'=1+1")
   })
@@ -277,7 +269,7 @@ test "a damaged file is read or refused, without a panic" (
   var damaged = copy (if is_roads { roads_file } else { reports_file }).bytes
   index = Int(position) % damaged.size
   if new_byte is some(byte) { damaged[index] = byte } else { damaged.truncate(index) }
-  with_tool(() => {
+  with_files(roads_file, reports_file, () => {
     write_file(if is_roads { "roads" } else { "reports" }, damaged)
     result = run_command("assign roads reports")
     expect result.exit_code <= 2 and (result.exit_code == 0) == (result.stdout != "")

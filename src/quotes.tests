@@ -1,6 +1,6 @@
 // These tests run the real main on files with stray quotes and line breaks.
 import server/scenarios { CommandResult, run_command, write_file }
-import ./main
+import ./scenes { with_files }
 
 const roads_file = """
   road,street,owner,width,bridge,centerline
@@ -8,15 +8,6 @@ const roads_file = """
   R1,Mill Lane,County,8,no,"LINESTRING (200 100, 400 100)"
   R2,Highway 9,State,8,no,"LINESTRING (0 120, 100 120)"
   """
-
-fn with_reports(reports_file: Str, scene: fn()) {
-  scenarios.run(
-    main.main,
-    autostart: false,
-    files: [("roads.csv", roads_file), ("reports.csv", reports_file)],
-    scene,
-  )
-}
 
 fn refusal(place: Str, part: Str) -> CommandResult {
   CommandResult {
@@ -26,7 +17,7 @@ fn refusal(place: Str, part: Str) -> CommandResult {
 }
 
 fn run_each_command() -> CommandResult {
-  run_command("{each("assign", "compare", "dispatch")} roads.csv reports.csv")
+  run_command("{each("assign", "compare", "dispatch")} roads reports")
 }
 
 test "ditto marks after a note of two lines are refused where their row starts" with scenarios {
@@ -38,8 +29,8 @@ test "ditto marks after a note of two lines are refused where their row starts" 
     P2,300,100,small,"
 
     """
-  with_reports(reports_file, () => {
-    expect run_each_command() == refusal("reports.csv: line 3", "street")
+  with_files(roads_file, reports_file, () => {
+    expect run_each_command() == refusal("reports: line 3", "street")
   })
 }
 
@@ -51,8 +42,8 @@ test "a stray quote in the header is refused" with scenarios {
     P3,50,100,,
 
     """
-  with_reports(reports_file, () => {
-    expect run_each_command() == refusal("reports.csv: line 1", "the header")
+  with_files(roads_file, reports_file, () => {
+    expect run_each_command() == refusal("reports: line 1", "the header")
   })
 }
 
@@ -62,16 +53,16 @@ test "ditto marks that join an incomplete row are refused" with scenarios {
     "report,x,y,street,accuracy\nP1,20,100,\"\nP2,300,100,\",1\n",
   )
 
-  with_reports(reports_file, () => {
-    expect run_each_command() == refusal("reports.csv: line 2", "street")
+  with_files(roads_file, reports_file, () => {
+    expect run_each_command() == refusal("reports: line 2", "street")
   })
 }
 
 test "ditto marks that would hide an answer are refused" with scenarios {
-  with_reports("report,x,y,street\nP3,200,100,\n", () => {
-    write_file("decisions.csv", "report,owner\nP3,\nOLD,\"\nP3,\"\n")
-    expect run_command("dispatch roads.csv reports.csv --decisions decisions.csv")
-      == refusal("decisions.csv: line 3", "owner")
+  with_files(roads_file, "report,x,y,street\nP3,200,100,\n", () => {
+    write_file("decisions", "report,owner\nP3,\nOLD,\"\nP3,\"\n")
+    expect run_command("dispatch roads reports --decisions decisions")
+      == refusal("decisions: line 3", "owner")
   })
 }
 
@@ -79,9 +70,9 @@ test "a centerline and a note may have several lines" with scenarios {
   reports_file = "report,x,y,notes,street\n"
     + "P1,20,100,\"Deep hole.\nNear the school, by the gate\",Mill Ln\n"
     + "P2,300,100,\"about 6\"\"\",\n"
-  with_reports(reports_file, () => {
-    write_file("roads.csv", roads_file.replace("(0 100, ", "(0 100,\n"))
-    expect run_command("assign roads.csv reports.csv") == CommandResult {
+  with_files(roads_file, reports_file, () => {
+    write_file("roads", roads_file.replace("(0 100, ", "(0 100,\n"))
+    expect run_command("assign roads reports") == CommandResult {
       stdout: """
         report,status,owner,road,street,meters,reason,candidates
         P1,assigned,City,R1,Mill Lane,0.00,,
