@@ -3,11 +3,9 @@ import ./geometry { Line, Point, at }
 import ./reports
 import ./roads { Road, Segment }
 
-// The crews that the old lookup sends to places such as "10,2", given some rows of a roads file.
+// The crews that the old lookup sends to places such as "10,2,", given some rows of a roads file.
 fn crews(road_rows: Str, places: [Str]) -> List<Text> {
-  map = roads.read("road,street,owner,width,bridge,centerline\n{road_rows}")
-  report_rows = List.filled_by(places.size, i => "{i},{places[i]},").join("\n")
-  old_choices(map, reports.read("report,x,y,street\n{report_rows}")).map(stretch => stretch.owner)
+  old_choices(roads.from_rows(road_rows), reports.from_places(places)).map(stretch => stretch.owner)
 }
 
 test "the old lookup sends the owner at the midpoint, wherever on the road the report is" {
@@ -18,7 +16,7 @@ test "the old lookup sends the owner at the midpoint, wherever on the road the r
     A,,Second,8,,"LINESTRING ({first} 0, {second} 0)"
     A,,Third,8,,"LINESTRING ({second} 0, 100 0)"
     """
-  expect crews(map, ["0,0", "0,490", "70,0", "100,0"]) == [crew, "Other", crew, crew]
+  expect crews(map, ["0,0,", "0,490,", "70,0,", "100,0,"]) == [crew, "Other", crew, crew]
 }
 
 // The bends' lengths aren't whole numbers, so the two halves may not add up alike in floats.
@@ -28,7 +26,7 @@ test "a road that changes owner at its midpoint counts as the earlier owner's" {
     A,,Earlier,8,,"LINESTRING (0 0, 1 {a}, 3 {b}, 10 0)"
     A,,Later,8,,"LINESTRING (10 0, 10 0, 17 {b}, 19 {a}, 20 0)"
     """
-  expect crews(map, ["20,0"]) == ["Earlier"]
+  expect crews(map, ["20,0,"]) == ["Earlier"]
 }
 
 // A step in each of these directions is 5 cm long, so the model below needs no floats.

@@ -3,16 +3,11 @@ import random
 import unicode
 import ./assignments
 import ./geometry { at }
-import ./roads { Stretch }
 import ./rows { BadInput }
-
-fn on_road_of(owner: Str, street: Str = "") -> Sighting {
-  stretch = Stretch { road: "R1", street, street_key: "", owner, width: 0, is_bridge: false }
-  Sighting { stretch: Frozen.of(stretch), gap: 0, is_named: false }
-}
+import ./verdicts { seen }
 
 fn review_of(owners: [Str]) -> Verdict {
-  :review(:handover, owners.map(owner => on_road_of(owner)))
+  :review(:handover, owners.map(owner => seen("R1", owner, 0)))
 }
 
 // The owners that these reports end up with, if each is in a review between the same owners.
@@ -76,7 +71,7 @@ test "a note may have several lines, and so may an extra cell of assign's column
     == ["City"]
 
   filed: List<Report> = [Report { id: "P1", point: at(0, 0) }]
-  outcomes: List<Verdict> = [:assigned(on_road_of("City", "A,,,,,,,\nP1,,,,,,,"))]
+  outcomes: List<Verdict> = [:assigned(seen("R1", "City", 0, street: "A,,,,,,,\nP1,,,,,,,"))]
   expect apply(assignments.to_csv(filed, outcomes), Set(), filed, outcomes) == outcomes
 }
 
@@ -92,7 +87,7 @@ fn awkward_name(edit rng: random.Rng) -> Text {
 fn any_verdict(edit rng: random.Rng, owners: [Text]) -> Verdict {
   (first, second) = (owners[rng.below(owners.size)], owners[rng.below(owners.size)])
   match rng.below(3) {
-    0 => :assigned(on_road_of(first))
+    0 => :assigned(seen("R1", first, 0))
     1 => review_of([first, second])
     else => :off_network
   }
@@ -118,7 +113,7 @@ test "what assign printed works, untouched or with owners filled in" (seed: u32)
   filed = Set.of(List.filled_by(100, _ => awkward_name(edit rng)))
     .map(id => Report { id, point: at(0, 0) })
   outcomes: List<Verdict> = filed.map(_ => match rng.below(3) {
-    0 => :assigned(on_road_of(awkward_name(edit rng), awkward_name(edit rng)))
+    0 => :assigned(seen("R1", awkward_name(edit rng), 0, street: awkward_name(edit rng)))
     1 => review_of([awkward_name(edit rng), awkward_name(edit rng)])
     else => :off_network
   })

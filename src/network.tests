@@ -7,10 +7,8 @@ import ./verdicts { limits, summary }
 
 // Routes reports such as "10,2,Elm St" on the roads in some rows of a roads file.
 fn outcomes(road_rows: Str, places: [Str]) -> List<Text> {
-  segments = roads.read("road,street,owner,width,bridge,centerline\n{road_rows}")
-    .flat_map(road => road.segments)
-  report_rows = List.filled_by(places.size, i => "{i},{places[i]}").join("\n")
-  route(segments, reports.read("report,x,y,street\n{report_rows}"), limits).map(summary)
+  segments = roads.from_rows(road_rows).flat_map(road => road.segments)
+  route(segments, reports.from_places(places), limits).map(summary)
 }
 
 test "distance follows the bends, and not the line between a road's ends" {
@@ -179,8 +177,8 @@ test "splitting every road changes no verdict" (seed: u32) {
   expect route(pieces, filed, limits) == route(segments, filed, limits)
 }
 
-// The proof covers a cut that's exactly on the line. On a slanting road, most cuts are rounded to
-// a point that's just beside it.
+// On a slanting road, most cuts are rounded to a point that's just beside it. promises.stet proves
+// this for such cuts, as it proves the test above for exact ones.
 test "a rounded split never moves a report from one owner to another" (seed: u32) {
   var rng = random.new(seed), pieces = List<Segment>()
   segments = List.filled_by(6, i => any_segment(edit rng, i, 8000))

@@ -4,6 +4,11 @@ import ./rows { BadInput }
 
 const header = "report,x,y,street\n"
 
+// Reads a report for each place, such as "10,2,Elm St". Their ids count from 0.
+pub fn from_places(places: [Str]) -> List<Report> {
+  read(header + List.filled_by(places.size, i => "{i},{places[i]}").join("\n"))
+}
+
 expect read(header).is_empty()
 
 expect read("{header}7,1.5,-2, Elm St \n8,0,0,\n") == [

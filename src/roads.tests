@@ -3,6 +3,9 @@ import ./geometry { at }
 
 const header = "road,street,owner,width,bridge,centerline\n"
 
+// Reads some rows of a roads file.
+pub fn from_rows(road_rows: Str) -> Roads { read("{header}{road_rows}") }
+
 test "a road's stretches join up, even with other roads between them" {
   found = read(
     header + """

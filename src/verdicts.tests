@@ -1,13 +1,14 @@
 pub const limits = Limits { reach: 2500, margin: 300, bridge_margin: 500 }
 
-fn seen(
+pub fn seen(
   road: Str,
   owner: Str,
   gap: Size,
   is_named: Bool = false,
   is_bridge: Bool = false,
+  street: Str = "",
 ) -> Sighting {
-  stretch = Stretch { road, street: "", street_key: "", owner, width: 0, is_bridge }
+  stretch = Stretch { road, street, street_key: "", owner, width: 0, is_bridge }
   Sighting { stretch: Frozen.of(stretch), gap, is_named }
 }
 
