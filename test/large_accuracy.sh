@@ -3,24 +3,19 @@
 # makes of them against what it prints with none.
 set -eu
 
-"$PROGRAM" town-roads --side 100 > roads.csv
-"$PROGRAM" town-reports --side 100 --count 200000 > plain.csv
-start=$(date +%s)
-"$PROGRAM" assign roads.csv plain.csv > before.csv
-
-# Searching for every report as far as the worst accuracy needs would take many times this long.
-seconds=$((3 * ($(date +%s) - start) + 5))
+# Searching for every report as far as the worst accuracy needs would take many times $seconds.
+. "$(dirname "$0")/large_town.inc"
 
 # The first report has the largest accuracy that's allowed. The rest have 0 to 15 m, or none.
 awk '
   NR == 1 { print $0 ",accuracy"; next }
   NR == 2 { print $0 ",10000000"; next }
   { print $0 "," (NR % 17 < 16 ? NR % 17 : "") }
-' plain.csv > reports.csv
-timeout "$seconds" "$PROGRAM" assign roads.csv reports.csv > after.csv
+' reports.csv > accuracies.csv
+timeout "$seconds" "$PROGRAM" assign roads.csv accuracies.csv > after.csv
 
 # Each line has the report's row, and then what was printed for it before and after.
-paste -d'|' reports.csv before.csv after.csv | awk -F'|' '
+paste -d'|' accuracies.csv assigned.csv after.csv | awk -F'|' '
   function complain(why) { print why ": " report[1]; bad = 1 }
   function only_adds_doubt(narrow, wide) {
     return wide[2] == "review" ? narrow[2] != "off-network" : wide[2] wide[3] == narrow[2] narrow[3]
@@ -44,5 +39,5 @@ paste -d'|' reports.csv before.csv after.csv | awk -F'|' '
 
 # The first report's review lists every road, and the file still works as the decisions file.
 test "$(sed -n 2p after.csv | grep -o '(R[0-9]*' | sort -u | wc -l)" = 100000
-timeout "$seconds" "$PROGRAM" dispatch roads.csv reports.csv --decisions after.csv > list.csv
+timeout "$seconds" "$PROGRAM" dispatch roads.csv accuracies.csv --decisions after.csv > list.csv
 test "$(grep -c '^"*review' list.csv)" = "$(grep -c '^P[0-9]*,review,' after.csv)"

@@ -2,13 +2,8 @@
 # Runs a day's work through the built program, $PROGRAM, on 100,000 roads and 200,000 reports.
 set -eu
 
-"$PROGRAM" town-roads --side 100 > roads.csv
-"$PROGRAM" town-reports --side 100 --count 200000 > reports.csv
-start=$(date +%s)
-"$PROGRAM" assign roads.csv reports.csv > assigned.csv
-
-# Trying every job for each report would take many times as long as this.
-seconds=$((3 * ($(date +%s) - start) + 5))
+# Trying every job for each report would take many times $seconds.
+. "$(dirname "$0")/large_town.inc"
 
 # A reviewer gives every other review to its first candidate.
 awk -F, -v OFS=, '

@@ -3,13 +3,8 @@
 # 200,000 reports.
 set -eu
 
-"$PROGRAM" town-roads --side 100 > roads.csv
-"$PROGRAM" town-reports --side 100 --count 200000 > reports.csv
-start=$(date +%s)
-"$PROGRAM" assign roads.csv reports.csv > usual.csv
-
-# Measuring to every road within reach would take many times this long.
-seconds=$((3 * ($(date +%s) - start) + 5))
+# Measuring to every road within reach would take many times $seconds.
+. "$(dirname "$0")/large_town.inc"
 
 # Every report is less than 2 km from a road, and from the street that it names.
 timeout "$seconds" "$PROGRAM" assign roads.csv reports.csv --reach 2000 > wide.csv
@@ -17,7 +12,7 @@ timeout "$seconds" "$PROGRAM" assign roads.csv reports.csv --reach 10000000 > wi
 cmp wide.csv widest.csv
 
 # The reach only matters to a report that was off the network, or that names a street.
-paste -d'|' reports.csv usual.csv wide.csv | awk -F'|' '
+paste -d'|' reports.csv assigned.csv wide.csv | awk -F'|' '
   { split($1, report, ",") }
   $3 ~ /off-network/ { print "off the network: " $0; bad = 1 }
   report[4] == "" && $2 !~ /off-network/ && $2 != $3 { print "changed: " $0; bad = 1 }
