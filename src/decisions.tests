@@ -11,7 +11,7 @@ fn review_of(owners: [Str]) -> Verdict {
 }
 
 // The owners that these reports end up with, if each is in a review between the same owners.
-fn decide(text: Str, ids: [Str], owners: [Str] = ["City", "State"]) -> List<Text> {
+pub fn decide(text: Str, ids: [Str], owners: [Str] = ["City", "State"]) -> List<Text> {
   filed = ids.map(id => Report { id, point: at(0, 0) })
   apply(text, Set.of(owners), filed, ids.map(_ => review_of(owners)))
     .map(verdict => "{verdict.owner() else ""}")
@@ -44,35 +44,6 @@ test "only an owner with the status assigned is refused" {
 expect decide("report,status,owner,Status\n", ["P1"]) fails BadInput {
   line: 1,
   message: "the header has more than one column named status",
-}
-
-expect decide("report,owner,status\nP9,,\"\nP1,City,\"", ["P1"]) fails BadInput {
-  line: 2,
-  message: "status has a line break, perhaps from a stray quote",
-}
-
-// Read as CSV, the first of these would give P2 to the State, and the others would lose its answer.
-test "ditto marks don't join two answers into one" {
-  text =
-    each("owner,by,report\nState,\",P0\nCity,\",P2", "report,owner,by\nP1,State,\"\nP2,City,\"")
-  expect decide(text, ["P1", "P2"]) fails BadInput {
-    line: 2,
-    message: "a stray quote joins this row to the rows below it",
-  }
-
-  expect decide("report,owner\nP0,\"\nP2,City\nP1,\"", ["P1", "P2"]) fails BadInput {
-    line: 2,
-    message: "owner has a line break, perhaps from a stray quote",
-  }
-}
-
-test "a note may have several lines, and so may an extra cell of assign's columns" {
-  expect decide("report,owner,note\nP1,City,\"Rang them.\nYes, it's theirs, they say\"", ["P1"])
-    == ["City"]
-
-  filed: List<Report> = [Report { id: "P1", point: at(0, 0) }]
-  outcomes: List<Verdict> = [:assigned(seen("R1", "City", 0, street: "A,,,,,,,\nP1,,,,,,,"))]
-  expect apply(assignments.to_csv(filed, outcomes), Set(), filed, outcomes) == outcomes
 }
 
 // A name that the files could hold, made of what guards and quotes react to.

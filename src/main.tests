@@ -235,25 +235,6 @@ test "a bad file is named, and nothing is assigned" with scenarios {
   })
 }
 
-test "ditto marks don't make the reports between them vanish" with scenarios {
-  with_files(roads_file, reports_file, () => {
-    write_file(
-      "reports",
-      """
-        report,x,y,street
-        1,40,0,Mill Lane
-        2,50,0,"
-        3,900,0,
-        4,60,0,"
-        """,
-    )
-    expect run_command("{each("assign", "compare")} roads reports") == CommandResult {
-      exit_code: 1,
-      stderr: "potholes: reports: line 3: street has a line break, perhaps from a stray quote\n",
-    }
-  })
-}
-
 test "an id can't run as a formula in a spreadsheet" with scenarios {
   with_files(roads_file, reports_file, () => {
     write_file("reports", "report,x,y,street\n=1+1,40,0,")

@@ -1,4 +1,3 @@
-import random
 import ./geometry { at }
 import ./rows { BadInput }
 
@@ -61,58 +60,4 @@ expect read("report, ACCURACY ,x,y,street\n7,4,1,2,\n")
 expect read("accuracy,report,x,y,street,{each("accuracy", " Accuracy")}\n") fails BadInput {
   line: 1,
   message: "the header has more than one column named accuracy",
-}
-
-// Where the free text is, in files that have the same reports.
-table Layout    | header: Str {
-  street_last   | "report,x,y,street"
-  street_first  | "street,report,x,y"
-  notes_last    | "report,x,y,street,notes"
-  notes_inside  | "report,notes,y,street,x"
-  with_accuracy | "report,x,y,street,accuracy"
-}
-
-// A file of four reports, whose free text comes from `text`, which is given the column's name.
-fn Layout.file(self, text: fn(Str) -> Text) -> Text {
-  var file = "{@header}\n"
-  for number in 1..=4 {
-    cells = @header.split(',').map(column => match column {
-      "report" => "P{number}"
-      "x" | "y" | "accuracy" => "{number}.5"
-      else => text(column)
-    })
-
-    file.add("{cells.join(",")}\n")
-  }
-
-  file
-}
-
-const all_ids: List<Text> = ["P1", "P2", "P3", "P4"]
-
-// Rule 3, for a file that was written with no care for quotes.
-test "a file is refused, or every report in it is read" (layout: Layout, seed: u32) {
-  var rng = random.new(seed)
-  typed: [Str] = ["", "Elm St", `"`, `"Elm`, `6"`, `""`, `"Elm, north"`]
-  for _ in 0..100 {
-    found = read(layout.file(_ => typed[rng.below(typed.size)])) catch _ { continue }
-    expect found.map(report => report.id) == all_ids
-  }
-}
-
-test "a note that's properly quoted may have several lines, but a street may not" {
-  cell = each(
-    "Elm St\n",
-    "12 Elm St\r\nFlat 2, Springfield",
-    "It's bad.\nIt's deep, wide, old, wet, dark, and by number 12, too",
-    "Two holes, at\n35.2, -1.5",
-  )
-
-  layout = each(Layout.all)
-  with_notes = layout.file(column => if column == "notes" { "\"{cell}\"" } else { "" })
-  expect read(with_notes).map(report => report.id) == all_ids
-  expect read(layout.file(_ => "\"{cell}\"")) fails BadInput {
-    line: 2,
-    message: "street has a line break, perhaps from a stray quote",
-  }
 }

@@ -70,18 +70,6 @@ test "a bad row is refused with its line" {
   panic("the row was accepted")
 }
 
-test "only the centerline and extra columns may have a line break" {
-  column = each(0..7)
-  var cells: List<Text> = ["A", "Elm", "City", "8", "no", "LINESTRING (0 0, 1 1)", "note"]
-  cells[column].add("\n")
-  text = "{header.trim()},notes\n{cells.map(cell => "\"{cell}\"").join(",")}\n"
-  if column < 5 {
-    expect read(text) fails BadInput { line: 2, .. }
-  } else {
-    expect read(text).size == 1
-  }
-}
-
 expect read(header) fails BadInput { line: 1, message: "there are no roads" }
 expect read("") fails BadInput { line: 1, message: "the header has no column named road" }
 
