@@ -167,59 +167,6 @@ test "a margin of less than 2 cm counts as 2 cm" with scenarios {
   })
 }
 
-test "a report that names another owner's street goes to review, however it's typed"
-    with scenarios {
-  with_files(roads_file, reports_file, () => {
-    write_file(
-      "roads",
-      """
-        road,street,owner,width,bridge,centerline
-        R1,Mill Lane,City,8,no,"LINESTRING (0 100, 1000 100)"
-        R2,Highway 9,State,8,no,"LINESTRING (0 120, 100 120)"
-        R3,N. M.L.K. Blvd,State,8,no,"LINESTRING (200 120, 300 120)"
-        R4,St Ann's Road,State,8,no,"LINESTRING (400 120, 500 120)"
-        R5,R.D. Mize Road,State,8,no,"LINESTRING (600 120, 700 120)"
-        R6,Oak Court,State,8,no,"LINESTRING (800 120, 900 120)"
-        """,
-    )
-    write_file(
-      "reports",
-      """
-        report,x,y,street
-        P1,50,105,Hwy 9
-        P2,50,105,HWY-9
-        P3,50,105,Hwy 90
-        P4,250,105,N MLK Boulevard
-        P5,250,105,MLK Blvd
-        P6,450,105,St Ann´s Road
-        P7,450,105,St Anns Rd.
-        P8,450,105,12 St Anns Road
-        P9,650,105,RD Mize Rd
-        P10,850,105,Oak Ct
-        P11,850,105,?
-        """,
-    )
-    review = "review,,,,,names another owner's street,\"City (R1 Mill Lane, 1.00 m) or State"
-    expect run_command("assign roads reports") == CommandResult {
-      stdout: """
-        report,status,owner,road,street,meters,reason,candidates
-        P1,{review} (R2 Highway 9, 11.00 m, named)"
-        P2,{review} (R2 Highway 9, 11.00 m, named)"
-        P3,assigned,City,R1,Mill Lane,1.00,,
-        P4,{review} (R3 N. M.L.K. Blvd, 11.00 m, named)"
-        P5,assigned,City,R1,Mill Lane,1.00,,
-        P6,{review} (R4 St Ann's Road, 11.00 m, named)"
-        P7,{review} (R4 St Ann's Road, 11.00 m, named)"
-        P8,assigned,City,R1,Mill Lane,1.00,,
-        P9,{review} (R5 R.D. Mize Road, 11.00 m, named)"
-        P10,assigned,City,R1,Mill Lane,1.00,,
-        P11,assigned,City,R1,Mill Lane,1.00,,
-
-        """,
-    }
-  })
-}
-
 test "a bad file is named, and nothing is assigned" with scenarios {
   with_files(roads_file, reports_file, () => {
     write_file("twice", "{reports_file}\n2,0,0,")

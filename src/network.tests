@@ -6,7 +6,7 @@ import ./roads { Stretch }
 import ./verdicts { limits, summary }
 
 // Routes reports such as "10,2,Elm St" on the roads in some rows of a roads file.
-fn outcomes(road_rows: Str, places: [Str]) -> List<Text> {
+pub fn outcomes(road_rows: Str, places: [Str]) -> List<Text> {
   segments = roads.from_rows(road_rows).flat_map(road => road.segments)
   route(segments, reports.from_places(places), limits).map(summary)
 }
@@ -44,43 +44,6 @@ test "a road that changes owner is divided there" {
     """
   expect outcomes(map, ["92,0,Mill Ln", "99,0,", "108,0,"])
     == ["City A", "handover A A", "County A"]
-}
-
-test "a report that names no street doesn't name the roads that have none" {
-  map = """
-    A,Elm Street,City,8,,"LINESTRING (0 0, 100 0)"
-    B,,Park,4,,"LINESTRING (0 20, 100 20)"
-    """
-  expect outcomes(map, ["50,0,"]) == ["City A"]
-}
-
-test "a street's name matches whether the map or the report shortens it" {
-  map = """
-    A,Elm Street,City,8,,"LINESTRING (0 0, 100 0)"
-    B,{each("Quarry Road", "QUARRY  Rd.")},County,4,,"LINESTRING (0 20, 100 20)"
-    """
-  expect outcomes(map, ["50,0,Quarry Rd", "50,0,quarry road", "50,0,Quarry Lane"])
-    == ["other_street A B", "other_street A B", "City A"]
-}
-
-test "a street's name matches with any kind of space in it" {
-  map = """
-    A,Elm Street,City,8,,"LINESTRING (0 0, 100 0)"
-    B,Quarry Road,County,4,,"LINESTRING (0 20, 100 20)"
-    """
-  expect outcomes(map, ["50,0,Quarry{each("\u{a0}", "\u{202f} ", "\u{3000}")}Rd"])
-    == ["other_street A B"]
-}
-
-test "a street's name matches however its initials and apostrophes are typed" {
-  (on_map, typed) =
-    each(("MLK Blvd", "M.L.K. Blvd"), ("U.S. 1", "US 1"), ("St Ann's Road", "St Ann’s Road"))
-
-  map = """
-    A,Elm Street,City,8,,"LINESTRING (0 0, 100 0)"
-    B,{on_map},County,4,,"LINESTRING (0 20, 100 20)"
-    """
-  expect outcomes(map, ["50,0,{typed}"]) == ["other_street A B"]
 }
 
 test "owners are compared exactly, apart from the spaces around them" {

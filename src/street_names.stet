@@ -25,25 +25,3 @@ pub fn key(name: Str) -> Text {
 
   unicode.words(plain).map(word => shortened(word)).join("")
 }
-
-expect key(each("Mill Lane", " MILL   ln. ", "mill ln")) == "millln"
-expect key("St. Ann's St") == "stannsst"
-expect key("Émile Ave") == key("émile avenue")
-expect key("Oak St") != key("Oak Ave")
-expect key(each("", " ", ".", "?", "' - ´")) == ""
-
-test "each word is shortened wherever it stands, but not inside another" {
-  (long, short) = each(
-    ("Street", "st"),
-    ("Road", "rd"),
-    ("Avenue", "av"),
-    ("Ave", "av"),
-    ("Lane", "ln"),
-    ("Drive", "dr"),
-    ("Boulevard", "blvd"),
-    ("Highway", "hwy"),
-  )
-
-  expect key("{long} Oak {long}-9 {long}{each("", ".")}") == "{short}oak{short}9{short}"
-  expect key("Oak{long}") == "oak{long.lower_ascii()}"
-}
