@@ -1,6 +1,6 @@
 // These tests run the real main on reports that say how accurate they are.
 import server/scenarios { CommandResult, run_command, write_file }
-import ./scenes { with_files }
+import ./scenes { mill_lane, with_files }
 
 const parallel_roads = """
   road,street,owner,width,bridge,centerline
@@ -54,6 +54,25 @@ test "--margin applies where the cell is blank, and the column may be anywhere" 
         P2,review,,,,,close to two owners' roads,"City (R1 Mill Lane, 2.00 m) or County (R2 Quarry Road, 10.00 m)"
         P3,assigned,City,R1,Mill Lane,0.00,,
         P4,review,,,,,close to two owners' roads,"City (R1 Mill Lane, 0.00 m) or County (R2 Quarry Road, 14.00 m)"
+
+        """,
+    }
+  })
+}
+
+test "an accuracy under another heading is ignored" with scenarios {
+  reports_file = """
+    report,x,y,street,accuracy (m)
+    P1,190,100,,15
+    P2,195,100,,0
+
+    """
+  with_files(mill_lane, reports_file, () => {
+    expect run_command("assign roads reports") == CommandResult {
+      stdout: """
+        report,status,owner,road,street,meters,reason,candidates
+        P1,assigned,City,R1,Mill Lane,0.00,,
+        P2,review,,,,,the road changes owner,"City (R1 Mill Lane, 0.00 m) or County (R1 Mill Lane, 1.00 m)"
 
         """,
     }

@@ -1,6 +1,6 @@
 // These tests run the real main's `dispatch` on a simulated machine.
 import server/scenarios { CommandResult, run_command, write_file }
-import ./scenes { with_files }
+import ./scenes { mill_lane, with_files }
 
 const roads_file = """
   road,street,owner,width,bridge,centerline
@@ -159,6 +159,71 @@ test "a reviewer's answer makes a report part of a job" with scenarios {
         job,State,R3,Bypass,120.00,100.00,1,P1
         review,,,,121.00,101.00,1,P5
         off-network,,,,900.00,900.00,1,P6
+
+        """,
+    }
+  })
+}
+
+test "a second day's rows may be added to the first day's answers, header and all" with scenarios {
+  reports_file = """
+    report,x,y,street
+    P1,20.00,100.00,
+    P2,200.00,100.00,
+    P3,201.00,100.00,
+    P4,208.00,100.00,
+    P5,199.00,100.00,
+
+    """
+  decisions_file = """
+    report,status,owner,road,street,meters,reason,candidates
+    P1,assigned,City,R1,Mill Lane,0.00,,
+    P2,review,County,,,,the road changes owner,"City (R1 Mill Lane, 0.00 m) or County (R1 Mill Lane, 0.00 m)"
+    report,status,owner,road,street,meters,reason,candidates
+    P1,assigned,City,R1,Mill Lane,0.00,,
+    P2,review,,,,,the road changes owner,"City (R1 Mill Lane, 0.00 m) or County (R1 Mill Lane, 0.00 m)"
+    P3,review,,,,,the road changes owner,"City (R1 Mill Lane, 0.00 m) or County (R1 Mill Lane, 0.00 m)"
+    P4,assigned,County,R1,Mill Lane,0.00,,
+    P5,review,City,,,,the road changes owner,"City (R1 Mill Lane, 0.00 m) or County (R1 Mill Lane, 0.00 m)"
+
+    """
+  with_files(mill_lane, reports_file, () => {
+    write_file("decisions", decisions_file)
+    expect run_command("dispatch roads reports --decisions decisions") == CommandResult {
+      stdout: """
+        status,owner,road,street,x,y,count,reports
+        job,City,R1,Mill Lane,20.00,100.00,1,P1
+        job,City,R1,Mill Lane,199.00,100.00,1,P5
+        job,County,R1,Mill Lane,200.00,100.00,2,P2 and P4
+        review,,,,201.00,100.00,1,P3
+
+        """,
+    }
+  })
+}
+
+test "a job may be on a bridge and below it, and an answer whose id has changed is ignored"
+    with scenarios {
+  flyover = `R3,Flyover,City,8,yes,"LINESTRING (150 50, 150 150)"`
+  reports_file = """
+    report,x,y,street
+    P1,145.00,100.00,Mill Lane
+    P2,150.00,107.00,Flyover
+    007,200.00,100.00,
+
+    """
+  decisions_file = """
+    report,owner
+    7,County
+
+    """
+  with_files("{mill_lane}\n{flyover}", reports_file, () => {
+    write_file("decisions", decisions_file)
+    expect run_command("dispatch roads reports --decisions decisions") == CommandResult {
+      stdout: """
+        status,owner,road,street,x,y,count,reports
+        job,City,R1,Mill Lane,145.00,100.00,2,P1 and P2
+        review,,,,200.00,100.00,1,007
 
         """,
     }

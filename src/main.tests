@@ -1,6 +1,6 @@
 // These tests run the real main on a simulated machine.
 import server/scenarios { CommandResult, run_command, write_file }
-import ./scenes { with_files }
+import ./scenes { mill_lane_and_highway, with_files }
 
 const roads_file = """
   road,street,owner,width,bridge,centerline
@@ -61,6 +61,37 @@ test "compare lists the wrong crews and the reports that it sets aside" with sce
   })
 }
 
+test "compare leaves out a heading that has no reports" with scenarios {
+  filed = """
+    report,x,y,street
+    P1,350.00,100.00,
+    P2,180.00,100.00,
+    P3,50.00,300.00,
+
+    """
+  with_files(mill_lane_and_highway, filed, () => {
+    expect run_command("compare roads reports") == CommandResult {
+      stdout: """
+        Reports
+        3  in all
+        1  went to the right crew
+        1  went to the wrong crew
+        0  set aside for review
+        1  off the network
+
+        Wrong crew
+        Report  Sent to              Belongs to
+        P1      City (R1 Mill Lane)  County (R1 Mill Lane, 0.00 m)
+
+        Off the network
+        Report  Sent to
+        P3      State (R2 Highway 9)
+
+        """,
+    }
+  })
+}
+
 test "the wrong road of the right owner isn't a wrong crew" with scenarios {
   with_files(roads_file, reports_file, () => {
     write_file("roads", roads_file.replace("Parks", "City"))
@@ -81,6 +112,23 @@ test "the made-up town's files can be compared" with scenarios {
     write_file("roads", run_command("town-roads --side 2").stdout)
     write_file("reports", run_command("town-reports --side 2 --count 25 --seed 3").stdout)
     expect run_command("compare roads reports").stdout.starts_with("Reports\n25  in all\n")
+  })
+}
+
+test "a seed gives the reports that it always has" with scenarios {
+  with_files(roads_file, reports_file, () => {
+    expect run_command("town-reports --side 2 --count 6 --seed 2") == CommandResult {
+      stdout: """
+        report,x,y,street,true_owner
+        P1,290.71,397.84,Mill Lane,City
+        P2,701.81,299.18,,County
+        P3,403.79,555.62,,City
+        P4,670.06,116.68,Orchard Road,City
+        P5,653.23,-0.37,,City
+        P6,200.02,664.14,Cedar Avenue,City
+
+        """,
+    }
   })
 }
 
@@ -153,6 +201,31 @@ test "by default the reach is 25 m, the margin 3 m and the bridge margin 5 m" wi
         past margin,assigned,City,A,,0.00,,
         bridge,review,,,,,at a bridge,"City (A, 0.00 m) or State (C, 8.00 m)"
         past bridge,assigned,City,A,,0.00,,
+
+        """,
+    }
+  })
+}
+
+test "a large reach finds far roads and named streets, up to the limit itself" with scenarios {
+  filed = """
+    report,x,y,street
+    P1,300.00,600.00,
+    P2,350.00,100.00,Hwy 9
+    P3,350.00,100.00,Nowhere Lane
+    P4,400.00,1104.00,
+    P5,400.00,1104.01,
+
+    """
+  with_files(mill_lane_and_highway, filed, () => {
+    expect run_command("assign roads reports --reach 1000") == CommandResult {
+      stdout: """
+        report,status,owner,road,street,meters,reason,candidates
+        P1,assigned,County,R1,Mill Lane,496.00,,
+        P2,review,,,,,names another owner's street,"County (R1 Mill Lane, 0.00 m) or State (R2 Highway 9, 246.79 m, named)"
+        P3,assigned,County,R1,Mill Lane,0.00,,
+        P4,assigned,County,R1,Mill Lane,1000.00,,
+        P5,off-network,,,,,,
 
         """,
     }

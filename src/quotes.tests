@@ -7,15 +7,8 @@ import ./geometry { at }
 import ./reports { Report }
 import ./roads
 import ./rows { BadInput, read_notes }
-import ./scenes { with_files }
+import ./scenes { mill_lane, mill_lane_and_highway, with_files }
 import ./verdicts { Verdict, seen }
-
-const roads_file = """
-  road,street,owner,width,bridge,centerline
-  R1,Mill Lane,City,8,no,"LINESTRING (0 100, 200 100)"
-  R1,Mill Lane,County,8,no,"LINESTRING (200 100, 400 100)"
-  R2,Highway 9,State,8,no,"LINESTRING (0 120, 100 120)"
-  """
 
 fn refusal(place: Str, part: Str) -> CommandResult {
   CommandResult {
@@ -65,7 +58,7 @@ test "ditto marks don't make the reports between them vanish" with scenarios {
     3,900,0,
     4,60,0,"
     """
-  with_files(roads_file, reports_file, () => {
+  with_files(mill_lane_and_highway, reports_file, () => {
     expect run_each_command() == refusal("reports: line 3", "street")
   })
 }
@@ -79,7 +72,7 @@ test "ditto marks after a note of two lines are refused where their row starts" 
     P2,300,100,small,"
 
     """
-  with_files(roads_file, reports_file, () => {
+  with_files(mill_lane_and_highway, reports_file, () => {
     expect run_each_command() == refusal("reports: line 3", "street")
   })
 }
@@ -92,7 +85,7 @@ test "a stray quote in the header is refused" with scenarios {
     P3,50,100,,
 
     """
-  with_files(roads_file, reports_file, () => {
+  with_files(mill_lane_and_highway, reports_file, () => {
     expect run_each_command() == refusal("reports: line 1", "the header")
   })
 }
@@ -103,13 +96,13 @@ test "ditto marks that join an incomplete row are refused" with scenarios {
     "report,x,y,street,accuracy\nP1,20,100,\"\nP2,300,100,\",1\n",
   )
 
-  with_files(roads_file, reports_file, () => {
+  with_files(mill_lane_and_highway, reports_file, () => {
     expect run_each_command() == refusal("reports: line 2", "street")
   })
 }
 
 test "ditto marks that would hide an answer are refused" with scenarios {
-  with_files(roads_file, "report,x,y,street\nP3,200,100,\n", () => {
+  with_files(mill_lane_and_highway, "report,x,y,street\nP3,200,100,\n", () => {
     write_file("decisions", "report,owner\nP3,\nOLD,\"\nP3,\"\n")
     expect run_command("dispatch roads reports --decisions decisions")
       == refusal("decisions: line 3", "owner")
@@ -152,8 +145,8 @@ test "a centerline and a note may have several lines" with scenarios {
   reports_file = "report,x,y,notes,street\n"
     + "P1,20,100,\"Deep hole.\nNear the school, by the gate\",Mill Ln\n"
     + "P2,300,100,\"about 6\"\"\",\n"
-  with_files(roads_file, reports_file, () => {
-    write_file("roads", roads_file.replace("(0 100, ", "(0 100,\n"))
+  with_files(mill_lane_and_highway, reports_file, () => {
+    write_file("roads", mill_lane_and_highway.replace("(0 100, ", "(0 100,\n"))
     expect run_command("assign roads reports") == CommandResult {
       stdout: """
         report,status,owner,road,street,meters,reason,candidates
@@ -189,6 +182,49 @@ test "a note may have several lines, and so may an extra cell of assign's column
   filed: List<Report> = [Report { id: "P1", point: at(0, 0) }]
   outcomes: List<Verdict> = [:assigned(seen("R1", "City", 0, street: "A,,,,,,,\nP1,,,,,,,"))]
   expect decisions.apply(assignments.to_csv(filed, outcomes), Set(), filed, outcomes) == outcomes
+}
+
+test "a decisions file with just assign's columns isn't guessed at" with scenarios {
+  reports_file = """
+    report,x,y,street
+    P1,20.00,100.00,
+    P2,200.00,100.00,
+
+    """
+  decisions_file = """
+    report,status,owner,road,street,meters,reason,candidates
+    P1,assigned,City,R1,"Mill Lane,,,,,,,
+    P2,,,,,,,",0.00,,
+    P2,review,County,,,,,
+
+    """
+  with_files(mill_lane, reports_file, () => {
+    write_file("decisions", decisions_file)
+    expect run_command("dispatch roads reports --decisions decisions") == CommandResult {
+      stdout: """
+        status,owner,road,street,x,y,count,reports
+        job,City,R1,Mill Lane,20.00,100.00,1,P1
+        job,County,R1,Mill Lane,200.00,100.00,1,P2
+
+        """,
+    }
+  })
+}
+
+test "ditto marks in the notes are refused if they join two whole reports" with scenarios {
+  reports_file = """
+    report,x,y,street,notes
+    P1,20,100,,deep
+    P2,30,100,,"
+    P3,300,100,,"
+
+    """
+  with_files(mill_lane, reports_file, () => {
+    expect run_each_command() == CommandResult {
+      exit_code: 1,
+      stderr: "potholes: reports: line 3: a stray quote joins this row to the rows below it\n",
+    }
+  })
 }
 
 // Read as CSV, the first of these would give P2 to the State, and the others would lose its answer.
