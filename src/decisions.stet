@@ -83,7 +83,7 @@ pub fn apply(text: Str, owners: Set<Str>, filed: [Report], outcomes: [Verdict]) 
     // What `assign` printed is properly quoted. Its earlier versions could print a street of
     // several lines, which has to be read whatever it looks like.
     if row.names != assignments.header {
-      row.refuse_if_joined(parts => parts.any(part => {
+      row.refuse_suspected_join(parts => parts.any(part => {
         name = unicode.trim(part)
         positions.has(name) or owners.has(name)
       }))

@@ -32,7 +32,7 @@ fn read_accuracy(row: Row) -> Length? {
 pub fn read(text: Str) -> List<Report> {
   var found = List<Report>(), ids = Set<Text>()
   rows.each_row(text, columns, optional: ["accuracy"], row => {
-    row.refuse_if_joined(looks_like_report)
+    row.refuse_suspected_join(looks_like_report)
     id = row.required_cell("report")
     if not ids.add(id) { fail row.error("report {id} appears twice") }
 
