@@ -8,6 +8,14 @@ pub const header: List<Text> = [
   "report", "status", "owner", "road", "street", "meters", "reason", "candidates",
 ]
 
+// The status column. decisions.stet reads it back, to tell `assign`'s own rows from reviewers'
+// answers (rule 17).
+pub table Status | word: Str {
+  assigned       | "assigned"
+  review         | "review"
+  off_network    | "off-network"
+}
+
 // What a reviewer chooses from, as in "City (A12 Mill Lane, 0.40 m, named) or County (B7, 2.10 m)".
 pub fn describe_candidates(candidates: [Sighting]) -> Text {
   candidates
@@ -23,7 +31,7 @@ fn row(report: Report, verdict: Verdict) -> List<Text> {
   match verdict {
     :assigned(Sighting { stretch, gap, .. }) => [
       report.id,
-      "assigned",
+      Status.assigned.word,
       stretch.owner,
       stretch.road,
       stretch.street,
@@ -33,7 +41,7 @@ fn row(report: Report, verdict: Verdict) -> List<Text> {
     ]
     :review(doubt, candidates) => [
       report.id,
-      "review",
+      Status.review.word,
       "",
       "",
       "",
@@ -41,7 +49,7 @@ fn row(report: Report, verdict: Verdict) -> List<Text> {
       doubt.explanation,
       describe_candidates(candidates),
     ]
-    :off_network => [report.id, "off-network", "", "", "", "", "", ""]
+    :off_network => [report.id, Status.off_network.word, "", "", "", "", "", ""]
   }
 }
 

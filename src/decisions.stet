@@ -1,6 +1,6 @@
 // Reads the reviewers' answers, and settles the reviews that they answer.
 import unicode
-import ./assignments { unguard }
+import ./assignments { Status, unguard }
 import ./reports { Report }
 import ./rows
 import ./verdicts { Sighting, Verdict }
@@ -26,10 +26,21 @@ spec fn is_allowed(verdict: Verdict, settled: Verdict) -> Bool {
     or (verdict is :review(_, listed) and settled is :assigned(chosen) and listed.has(chosen))
 }
 
+// The owner's road, if the verdict allows that owner. In a review, it's the owner's first
+// candidate.
+fn road_of(owner: Str, verdict: Verdict) -> read Sighting? {
+  match verdict {
+    :assigned(on) => if on.stretch.owner == owner { on } else { none }
+    :review(_, listed) => listed.first_where(each => each.stretch.owner == owner)
+    :off_network => none
+  }
+}
+
 // Returns the road that a report is on if it's given to `owner`. `so_far` is what the earlier
 // answers have made of its verdict. If the row's `status` is assigned, no reviewer chose that
 // owner.
 fn give(verdict: Verdict, so_far: Verdict, owner: Str, status: Str) -> Sighting {
+  // The status is spelled out here, since files that were printed before must still be understood.
   claim succeeds == match verdict {
     :assigned(on) => on.stretch.owner == owner
     :review(_, listed) => status != "assigned"
@@ -42,27 +53,21 @@ fn give(verdict: Verdict, so_far: Verdict, owner: Str, status: Str) -> Sighting 
     result.stretch.owner == owner and is_allowed(verdict, :assigned(result))
   }
 
-  match verdict {
-    :assigned(on) if on.stretch.owner == owner => on
-    :assigned(on) => fail Refusal.assigned_to(on.stretch.owner)
-    :off_network => fail Refusal.off_network
-    :review(_, listed) => {
-      if status == "assigned" { fail Refusal.not_reviewed }
-      if so_far.owner() is some(earlier) and earlier != owner { fail Refusal.given_to(earlier) }
-      listed.first_where(each => each.stretch.owner == owner) else fail Refusal.not_listed
-    }
+  if verdict is :review(_, _) {
+    if status == Status.assigned.word { fail Refusal.not_reviewed }
+    if so_far.owner() is some(earlier) and earlier != owner { fail Refusal.given_to(earlier) }
+  }
+
+  road_of(owner, verdict) else fail match verdict {
+    :assigned(on) => Refusal.assigned_to(on.stretch.owner)
+    :review(_, _) => Refusal.not_listed
+    :off_network => Refusal.off_network
   }
 }
 
 // An owner's cell may be guarded, if `assign` printed it, or be just as a reviewer typed it.
 fn read_owner(cell: Str, verdict: Verdict) -> Text {
-  is_exact = match verdict {
-    :assigned(on) => on.stretch.owner == cell
-    :review(_, listed) => listed.any(each => each.stretch.owner == cell)
-    :off_network => false
-  }
-
-  if is_exact { cell } else { unguard(cell) }
+  if road_of(cell, verdict) is not none { cell } else { unguard(cell) }
 }
 
 // Returns the verdicts, with each review that's answered turned into an assignment. `owners` are
