@@ -1,11 +1,9 @@
-// Reads the reviewers' answers, and settles the reviews that they answer.
-import unicode
+// Settles the reviews that the reviewers have answered.
+import ./answers
 import ./assignments { Status, unguard }
 import ./reports { Report }
-import ./rows
+import ./rows { BadInput }
 import ./verdicts { Sighting, Verdict }
-
-const columns: [Str] = ["report", "owner"]
 
 // Why a report can't be given to an owner.
 type Refusal = not_reviewed | not_listed | given_to(Text) | assigned_to(Text) | off_network
@@ -80,30 +78,16 @@ pub fn apply(text: Str, owners: Set<Str>, filed: [Report], outcomes: [Verdict]) 
     result.size == outcomes.size and every i, verdict in outcomes { is_allowed(verdict, result[i]) }
   }
 
-  var positions = Map<Str, Size>()
-  for i, report in filed { positions[report.id] = i }
-
   var settled = copy outcomes
-  rows.each_row(text, columns, optional: ["status"], row => {
-    // What `assign` printed is properly quoted. Its earlier versions could print a street of
-    // several lines, which has to be read whatever it looks like.
-    if row.names != assignments.header {
-      row.refuse_suspected_join(parts => parts.any(part => {
-        name = unicode.trim(part)
-        positions.has(name) or owners.has(name)
-      }))
+  answers.each_answer(text, owners, filed, answer => {
+    i = answer.position
+    owner = read_owner(answer.owner, outcomes[i])
+    road = give(outcomes[i], settled[i], owner, answer.status) catch refusal {
+      message = "report {filed[i].id} can't go to {owner}, since {refusal.explanation()}"
+      fail BadInput { line: answer.line, message }
     }
 
-    // An id has just one reading. With two, a new report could take an earlier one's answer.
-    id = unguard(row.cell("report"))
-    if row.cell("owner") != "" and positions.get(id) is some(i) {
-      owner = read_owner(row.cell("owner"), outcomes[i])
-      road = give(outcomes[i], settled[i], owner, row.optional_cell("status")) catch refusal {
-        fail row.error("report {id} can't go to {owner}, since {refusal.explanation()}")
-      }
-
-      settled[i] = :assigned(road)
-    }
+    settled[i] = :assigned(road)
   })
 
   settled

@@ -23,7 +23,10 @@ pub fn Row.required_cell(self, column: Str) -> Str {
   cell
 }
 
-pub fn Row.error(self, take message: Text) -> BadInput { BadInput { line: @reader.line, message } }
+// The line where the row starts.
+pub fn Row.line(self) -> Int { @reader.line }
+
+pub fn Row.error(self, take message: Text) -> BadInput { BadInput { line: @line(), message } }
 
 // The file must have each of `columns` once, and each of `optional` at most once, in any order and
 // any case. It may have others too, whose names may repeat, which `csv.named_reader` wouldn't
