@@ -1,6 +1,6 @@
 // Points and straight lines on a flat map, in whole centimeters. There are no floats here, since
 // their rounding would make a distance depend on where a road happens to be split.
-part proofs/geometry, proofs/true_distance, proofs/rounding
+part proofs/geometry, proofs/true_distance, proofs/bounds, proofs/rounding
 
 // Up to 10,000 km from the origin, which covers a UTM zone from the equator to the pole.
 pub type Coordinate = Int where -1_000_000_000 <= it <= 1_000_000_000

@@ -85,12 +85,10 @@ fn roads_csv(side: Side) -> Text {
   text
 }
 
-fn length_of(line: Line) -> Int { Line { ..line, end: line.start }.distance(line.end) }
-
 // A spot on the pavement, as a phone that's up to a meter out on each axis would report it.
 fn pothole(edit rng: random.Rng, line: Line, width: Int) -> (Int, Int) {
   (run, rise) = (line.end.x - line.start.x, line.end.y - line.start.y)
-  length = length_of(line)
+  length = line.start.distance(line.end)
   along = rng.between(0, length)
   across = rng.between(-width / 2, width / 2)
   (
@@ -104,8 +102,7 @@ fn pothole(edit rng: random.Rng, line: Line, width: Int) -> (Int, Int) {
 pub fn write_reports<E>(side: Side, count: Size, seed: Int, print: fn(Str) fails E) {
   first_district = roads.read(roads_csv(1)) catch e { panic("the town is invalid: {e.message}") }
   segments = first_district.flat_map(road => road.segments)
-  lengths =
-    segments.map(each => F64(Line { ..each.line, end: each.line.start }.distance(each.line.end)))
+  lengths = segments.map(each => F64(each.line.start.distance(each.line.end)))
 
   var rng = random.new(seed), writer = csv.Writer.for_programs(',', line_ending: :lf)
   writer.write_row(reports.columns.map(name => "{name}") + ["true_owner"])

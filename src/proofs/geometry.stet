@@ -1,4 +1,4 @@
-// The algebra behind geometry.stet's lemmas. It measures each part of a line along and across the
+// Why cutting a line keeps its distance. This measures each part of a line along and across the
 // whole line, so that the parts' distances are fractions with one denominator.
 part of geometry
 
@@ -117,48 +117,4 @@ proof fn nearer_range(x: Int, y: Int, cut: Int, length: Int) {
     (square(y) + square(overshoot(x, 0, cut))) / length,
     (square(y) + square(overshoot(x, cut, length))) / length,
   )
-}
-
-// The foot of the perpendicular is between the line's ends, which are `near` and `far` along one
-// axis from the point. `sideways` is the line's extent on the other axis.
-proof fn foot_is_between(
-  length: Int,
-  along: Int,
-  across: Int,
-  sideways: Int,
-  near: Int,
-  far: Int,
-  least: Int,
-) {
-  require 0 < along < length, 0 < least <= near, least <= far, sideways * sideways <= length
-  require across * sideways == (length - along) * near + along * far
-
-  claim across * across / length >= least * least
-
-  prove across * sideways >= length * least
-
-  mul_monotonic(sideways * sideways, length, across * across)
-}
-
-proof fn square_exceeds_clearance(line: Line, point: Point, least: Int) {
-  require 0 < least <= line.bounds().clearance(point)
-  claim line.squared_distance(point) >= least * least
-
-  (length, along, across) = (line.along(line.end), line.along(point), line.across(point))
-  (run, rise) = (line.end.x - line.start.x, line.end.y - line.start.y)
-  (x1, y1) = (line.start.x - point.x, line.start.y - point.y)
-  (x2, y2) = (line.end.x - point.x, line.end.y - point.y)
-  if along <= 0 {
-    prove square(x1) >= square(least) or square(y1) >= square(least)
-  } else if along >= length {
-    prove square(x2) >= square(least) or square(y2) >= square(least)
-  } else if min(x1, x2) >= least {
-    foot_is_between(length, along, across, rise, x1, x2, least)
-  } else if max(x1, x2) <= -least {
-    foot_is_between(length, along, across, -rise, -x1, -x2, least)
-  } else if min(y1, y2) >= least {
-    foot_is_between(length, along, across, -run, y1, y2, least)
-  } else {
-    foot_is_between(length, along, across, run, -y1, -y2, least)
-  }
 }

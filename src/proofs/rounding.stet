@@ -117,14 +117,6 @@ proof fn twins_are_close(line: Line, piece: Line, n: Int, d: Int, point: Point, 
   )
 }
 
-proof fn distance_is_below(line: Line, n: Int, d: Int, point: Point, radius: Int) {
-  require 0 <= n <= d, d > 0, radius >= 0, line.comes_within(n, d, point, radius)
-  claim line.distance(point) < radius
-
-  square_is_least(line, n, d, point)
-  smaller_root(d * radius, d * line.distance(point))
-}
-
 proof fn piece_is_not_much_nearer(line: Line, piece: Line, point: Point) {
   require line.distance(piece.start) < 2, line.distance(piece.end) < 2
   claim piece.distance(point) >= line.distance(point) - 2
@@ -132,7 +124,7 @@ proof fn piece_is_not_much_nearer(line: Line, piece: Line, point: Point) {
   (n, d, radius) = (piece.foot(point), piece.scale(), piece.distance(point) + 1)
   some_place_is_as_near(piece, point)
   twins_are_close(line, piece, n, d, point, radius)
-  distance_is_below(line, line.twin(piece, n, d), d * line.scale(), point, radius + 2)
+  within_radius(line, line.twin(piece, n, d), d * line.scale(), point, radius + 2)
 }
 
 proof fn piece_is_not_much_farther(line: Line, piece: Line, point: Point) {
@@ -149,7 +141,7 @@ proof fn piece_is_not_much_farther(line: Line, piece: Line, point: Point) {
   some_place_is_as_near(line, point)
   same_place(line, line.foot(point), line.scale(), d, point, radius)
   twins_are_close(line, piece, n, d, point, radius)
-  distance_is_below(piece, n, d, point, radius + 2)
+  within_radius(piece, n, d, point, radius + 2)
 }
 
 proof fn same_place(line: Line, n: Int, d: Int, k: Int, point: Point, radius: Int) {

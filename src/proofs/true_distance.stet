@@ -124,50 +124,9 @@ proof fn square_is_reached(line: Line, point: Point) {
 }
 
 // If any place on the line is within a radius, `distance` is less than that radius.
-pub proof fn within_radius(line: Line, n: Int, d: Int, point: Point, radius: Size) {
-  require 0 <= n <= d, d > 0, line.comes_within(n, d, point, radius)
+pub proof fn within_radius(line: Line, n: Int, d: Int, point: Point, radius: Int) {
+  require 0 <= n <= d, d > 0, radius >= 0, line.comes_within(n, d, point, radius)
   claim line.distance(point) < radius
 
   no_place_is_nearer(line, n, d, point)
-}
-
-// Along one axis, a place between `start` and `end` is no nearer to 0 than `nearest` is.
-proof fn place_is_no_nearer(start: Int, end: Int, n: Int, d: Int, nearest: Int) {
-  require 0 <= n <= d
-  require nearest == 0 or 0 < nearest <= min(start, end) or max(start, end) <= nearest < 0
-
-  claim square(d * start + n * (end - start)) >= d * d * square(nearest)
-
-  place = d * start + n * (end - start)
-  if nearest > 0 {
-    squares_keep_order(d * nearest, place)
-  } else if nearest < 0 {
-    squares_keep_order(-d * nearest, -place)
-  }
-}
-
-proof fn squares_keep_order(a: Int, b: Int) {
-  require 0 <= a <= b
-  claim square(a) <= square(b)
-}
-
-proof fn nearest_to_is_nearest(
-  bounds: Bounds,
-  line: Line,
-  n: Int,
-  d: Int,
-  point: Point,
-  radius: Int,
-) {
-  require bounds.encloses(line.bounds()), 0 <= n <= d, d > 0, radius > 0
-  require line.comes_within(n, d, point, radius)
-
-  claim point.distance(bounds.nearest_to(point)) < radius
-
-  nearest = bounds.nearest_to(point)
-  (x, y) = (nearest.x - point.x, nearest.y - point.y)
-  place_is_no_nearer(line.start.x - point.x, line.end.x - point.x, n, d, x)
-  place_is_no_nearer(line.start.y - point.y, line.end.y - point.y, n, d, y)
-  prove d * d * (square(x) + square(y)) < d * d * square(radius)
-  prove square(x) + square(y) < square(radius)
 }
