@@ -1,6 +1,7 @@
 import random
 import tasks
 import ./geometry { Line, at }
+import ./meters { Length }
 import ./reports
 import ./roads { Stretch }
 import ./verdicts { limits, summary }
