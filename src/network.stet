@@ -28,7 +28,7 @@ pub fn route(segments: [Segment], reports: [Report], limits: Limits) -> List<Ver
   var outcomes = List<Verdict>()
   for report in reports {
     own = limits_for(report, limits)
-    sightings = index.look_around(report, own)
+    sightings = index.sightings_for(report, own)
     verdict = verdicts.judge(sightings, own)
     proof search.finds_enough(segments, index, report, own, sightings)
     proof verdicts.near_part_is_enough(sightings, sight_all(segments, report), own, verdict)
@@ -41,7 +41,7 @@ pub fn route(segments: [Segment], reports: [Report], limits: Limits) -> List<Ver
 
 spec fn decide(index: Index, report: Report, limits: Limits) -> Verdict {
   own = limits_for(report, limits)
-  verdicts.judge(index.look_around(report, own), own)
+  verdicts.judge(index.sightings_for(report, own), own)
 }
 
 // A report's accuracy takes the place of the margin, and has the same floor.

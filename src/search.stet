@@ -19,6 +19,9 @@ spec fn holds(blocks: [Block], segment: Segment) -> Bool {
   any block in blocks { block.segments.has(segment) }
 }
 
+// A search tests every block, and then every segment of the near ones, so small blocks slow the
+// first part and large ones the second. Of the powers of two from 64 to 1,024, this was the
+// quickest on the town of 100,000 roads. The size changes no verdict.
 const block_size = 256
 
 fn Block.of(take segment: Segment) -> Block {
@@ -72,18 +75,19 @@ spec fn is_view_of(sightings: [Sighting], blocks: [Block], report: Report) -> Bo
   }
 }
 
-// Whether none of the blocks' segments is missing that's within `horizon`.
-spec fn is_full_view(sightings: [Sighting], blocks: [Block], report: Report, horizon: Int) -> Bool {
+// Whether none of the blocks' segments is missing that's within `cutoff`.
+spec fn is_full_view(sightings: [Sighting], blocks: [Block], report: Report, cutoff: Int) -> Bool {
   every segment: Segment {
-    if holds(blocks, segment) and gap(segment, report.point) <= horizon {
+    if holds(blocks, segment) and gap(segment, report.point) <= cutoff {
       sightings.has(sight(segment, report))
     }
   }
 }
 
 // Finds the segments that are nearly as close as the blocks' nearest, if that's within reach. The
-// horizon draws in as nearer ones are found, so a large reach costs little more than a small one.
-fn look_around(blocks: [Block], report: Report, limits: Limits) -> List<Sighting> {
+// cutoff is never beyond `limits.horizon()`, and shrinks as nearer segments are found, so a large
+// reach costs little more than a small one.
+fn search_blocks(blocks: [Block], report: Report, limits: Limits) -> List<Sighting> {
   claim is_view_of(result, blocks, report)
   claim is_full_view(result, blocks, report, limits.horizon()) or any seen in result {
     is_full_view(result, blocks, report, seen.gap + limits.wide_margin())
@@ -96,10 +100,10 @@ fn look_around(blocks: [Block], report: Report, limits: Limits) -> List<Sighting
     invariant is_full_view(sightings, blocks[..done], report, least + limits.wide_margin())
     invariant least == limits.reach or any seen in sightings { seen.gap == least }
 
-    horizon = least + limits.wide_margin()
-    proof block_is_safe(block, report.point, horizon)
-    if block.bounds.is_within(horizon + block.widest / 2, report.point) {
-      found = block.look_around(report, horizon)
+    cutoff = least + limits.wide_margin()
+    proof block_is_safe(block, report.point, cutoff)
+    if block.bounds.is_within(cutoff + block.widest / 2, report.point) {
+      found = block.sight_within(report, cutoff)
       if found.min_by(each => each.gap) is some(nearest) { least = min(least, nearest.gap) }
       sightings.append(found)
     }
@@ -108,9 +112,10 @@ fn look_around(blocks: [Block], report: Report, limits: Limits) -> List<Sighting
   sightings
 }
 
-fn Block.look_around(self, report: Report, horizon: Size) -> List<Sighting> {
+// Sights the segments that are within `cutoff`, and any others that their bounds don't rule out.
+fn Block.sight_within(self, report: Report, cutoff: Size) -> List<Sighting> {
   claim every each in @segments {
-    if gap(each, report.point) <= horizon { result.has(sight(each, report)) }
+    if gap(each, report.point) <= cutoff { result.has(sight(each, report)) }
   }
 
   claim every each in result {
@@ -121,7 +126,7 @@ fn Block.look_around(self, report: Report, horizon: Size) -> List<Sighting> {
   @segments.filter_map(each => {
     // This uses the block's width, since fetching each stretch's own would double the search's
     // time.
-    is_near = each.line.bounds().clearance(report.point) <= horizon + @widest / 2
+    is_near = each.line.bounds().clearance(report.point) <= cutoff + @widest / 2
     if is_near { sight(each, report) } else { none }
   })
 }
@@ -166,7 +171,12 @@ pub fn Index.of(segments: [Segment]) -> Index {
   Index { all: group(segments), by_street }
 }
 
-pub fn Index.look_around(self, report: Report, limits: Limits) -> List<Sighting> {
+// Finds every segment that could affect the report's verdict, and perhaps some others.
+//
+// A segment may come up to four times, since both searches may find it, and each may also start
+// from it. That's harmless, because `judge` never counts sightings, and a review lists each road
+// once. `route` proves that the verdict is the one from sighting every segment just once.
+pub fn Index.sightings_for(self, report: Report, limits: Limits) -> List<Sighting> {
   claim is_view_of(result, @all, report)
   claim every segment: Segment {
     if holds(@all, segment) {
@@ -174,9 +184,9 @@ pub fn Index.look_around(self, report: Report, limits: Limits) -> List<Sighting>
     }
   }
 
-  var sightings = look_around(@all, report, limits)
+  var sightings = search_blocks(@all, report, limits)
   if @by_street.get(report.street_key) is some(blocks) {
-    sightings.append(look_around(blocks, report, limits))
+    sightings.append(search_blocks(blocks, report, limits))
   }
 
   sightings

@@ -9,9 +9,9 @@ proof fn bounds_are_safe(segments: [Segment], point: Point) {
   }
 }
 
-proof fn block_is_safe(block: Block, point: Point, horizon: Size) {
+proof fn block_is_safe(block: Block, point: Point, cutoff: Size) {
   claim every each in block.segments {
-    if gap(each, point) <= horizon { block.bounds.is_within(horizon + block.widest / 2, point) }
+    if gap(each, point) <= cutoff { block.bounds.is_within(cutoff + block.widest / 2, point) }
   } by {
     geometry.bounds_are_as_near_as_their_lines(block.bounds, each.line, point)
   }
