@@ -128,5 +128,6 @@ pub proof fn within_radius(line: Line, n: Int, d: Int, point: Point, radius: Int
   require 0 <= n <= d, d > 0, radius >= 0, line.comes_within(n, d, point, radius)
   claim line.distance(point) < radius
 
-  no_place_is_nearer(line, n, d, point)
+  square_is_least(line, n, d, point)
+  smaller_root(d * radius, d * line.distance(point))
 }
