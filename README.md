@@ -1,16 +1,108 @@
 # Whose Road Is That Pothole
 
-`potholes` works out who maintains the road that each pothole report is on, by its distance to the road itself, and gives each crew its list of jobs. It also runs the city's older C lookup (legacy/), which picks the road with the closest midpoint, and lists the reports that it sent to the wrong crew.
+`potholes` is a command for a line that takes pothole reports. It works out who maintains the road that each report is on, by its distance to the road itself, and gives each crew its list of jobs. A report that could belong to two owners is set aside for a person to review.
 
-## Try it
-The build needs a C compiler. Keep the folder `potholes.foreign` beside the program.
+It can also run the city's older C lookup (legacy/), which picks the road with the closest midpoint, and list the reports that went to the wrong crew.
 
-    stet build -o tmp/potholes
-    cd tmp
-    ./potholes town-roads > roads.csv
-    ./potholes town-reports --count 10 --seed 2 > reports.csv
-    ./potholes compare roads.csv reports.csv
+## A day's work
+Build the program first, which needs a C compiler. If you move it, keep the folder `potholes.foreign` beside it.
 
+```sh
+stet build -o tmp/potholes
+cd tmp
+```
+
+Say that Mill Lane passes from the City to the County at x = 200, and five reports come in.
+
+```sh
+cat > roads.csv <<'END'
+road,street,owner,width,bridge,centerline
+R1,Mill Lane,City,8,no,"LINESTRING (0 100, 200 100)"
+R1,Mill Lane,County,8,no,"LINESTRING (200 100, 400 100)"
+END
+cat > reports.csv <<'END'
+report,x,y,street
+P1,20,101.5,Mill Ln
+P2,900,900,
+P3,200,100,
+P4,24,100,
+P5,208,99,
+END
+```
+
+**1. See which reports need a reviewer.** `assign` prints a row for each report, whose status is `assigned`, `review` or `off-network`.
+
+```sh
+./potholes assign roads.csv reports.csv >> decisions.csv
+cat decisions.csv
+```
+```
+report,status,owner,road,street,meters,reason,candidates
+P1,assigned,City,R1,Mill Lane,0.00,,
+P2,off-network,,,,,,
+P3,review,,,,,the road changes owner,"City (R1 Mill Lane, 0.00 m) or County (R1 Mill Lane, 0.00 m)"
+P4,assigned,City,R1,Mill Lane,0.00,,
+P5,assigned,County,R1,Mill Lane,0.00,,
+```
+
+**2. Answer the reviews.** The reviewer fills in P3's blank owner with one of its candidates, and leaves the status alone. Any editor will do, and here `sed` gives it to the County.
+
+```sh
+sed -i.bak 's/^P3,review,,/P3,review,County,/' decisions.csv
+```
+
+**3. Print the jobs.** `dispatch` makes one job of an owner's reports that are near each other.
+
+```sh
+./potholes dispatch roads.csv reports.csv --decisions decisions.csv
+```
+```
+status,owner,road,street,x,y,count,reports
+job,City,R1,Mill Lane,20.00,101.50,2,P1 and P4
+job,County,R1,Mill Lane,200.00,100.00,2,P3 and P5
+off-network,,,,900.00,900.00,1,P2
+```
+
+Add `--owner` to print just one crew's list.
+
+```sh
+./potholes dispatch roads.csv reports.csv --decisions decisions.csv --owner County
+```
+```
+status,owner,road,street,x,y,count,reports
+job,County,R1,Mill Lane,200.00,100.00,2,P3 and P5
+```
+
+### The second day
+Two more reports come in, and you run the same commands. **Always add to the decisions file with `>>`, since `>` would wipe the reviewers' answers.**
+
+```sh
+cat >> reports.csv <<'END'
+P6,199,101,
+P7,300,100,
+END
+./potholes assign roads.csv reports.csv >> decisions.csv
+./potholes dispatch roads.csv reports.csv --decisions decisions.csv
+```
+```
+status,owner,road,street,x,y,count,reports
+job,City,R1,Mill Lane,20.00,101.50,2,P1 and P4
+job,County,R1,Mill Lane,200.00,100.00,2,P3 and P5
+job,County,R1,Mill Lane,300.00,100.00,1,P7
+review,,,,199.00,101.00,1,P6
+off-network,,,,900.00,900.00,1,P2
+```
+
+Yesterday's answer for P3 still stands, because the second header and P3's new blank row are ignored. P6 is listed as a review until somebody answers it. To add to the file in this way, keep its columns as `assign` printed them, and end its last line with a line break.
+
+## Comparing with the old lookup
+`compare` lists the reports that the old lookup sent to the wrong crew. `town-roads` and `town-reports` make up a town to try it on.
+
+```sh
+./potholes town-roads > town-roads.csv
+./potholes town-reports --count 10 --seed 2 > town-reports.csv
+./potholes compare town-roads.csv town-reports.csv
+```
 ```
 Reports
 10  in all
@@ -30,8 +122,6 @@ P2      County (R7 Quarry Road)  at a bridge  State (R10 Bypass, 0.00 m) or Coun
 P8      City (R4 Ash Avenue)     at a bridge  City (R4 Ash Avenue, 0.00 m, named) or State (R10 Bypass, 2.46 m)
 ```
 
-`./potholes assign roads.csv reports.csv` is the replacement lookup. It prints a CSV row for each report, whose status is `assigned`, `review` or `off-network`. These commands and `dispatch` exit with 1 for a bad row, 2 for a bad option, an option that's given twice or an unreadable file, and 3 if output was lost, or 141 if a pipe was closed early.
-
 ## The files
 Positions are meters on a flat map, such as UTM, and not longitude and latitude. A road has a row for each stretch, in order, and a new stretch starts where its owner or width changes, or a bridge begins or ends.
 
@@ -47,52 +137,20 @@ A report's street may be blank. So may its `accuracy`, which is how many meters 
 
 An accuracy takes the place of `--margin` for that report, whether it's larger or smaller. It's rounded to a centimeter, and anything but a number from 0 to 10,000,000 is a bad row. Leave it blank if it isn't known, since 0 means that the position is as exact as it can be. Anything below 2 cm counts as 2 cm.
 
+### The decisions file
+`--decisions` takes any CSV file with the columns `report` and `owner`, and it may also have one `status` column.
+- A row is ignored if its owner is blank or its report isn't in the reports file, so one file can be kept from day to day.
+- It's a bad row if it gives an owner that the review doesn't list, a second owner for one report, another owner for an assigned report, or any owner for one off the network.
+- A row that gives an owner and has the status `assigned`, for a report that now needs review, is a bad row, even if another row answers that review. Replace it with the row that `assign` prints now, and have a reviewer answer that.
+- A report's id mustn't be used again while a decisions file holds it, or the old answer would be taken to be for the new report.
+
+### Stray quotes
 Two stray quotes, such as ditto marks, can make one cell of the rows between them. So in the roads, reports and decisions files, a line break is a bad row if it's anywhere in the header, or in a cell of a column that the program reads, other than `centerline`. The error gives the file and the line where the row starts.
 
-An extra column, such as notes, may have several lines in quotes. There the program can only guess, and refuses a row if two of its lines each look like a whole report or answer. That check can err either way. It may refuse a real note that has many commas and numbers, and it may miss stray quotes, which then hide the rows between them. It isn't made on a decisions file that has just `assign`'s columns.
+An extra column, such as notes, may have several lines in quotes. There the program can only guess, and refuses a row if two of its lines each look like a whole report or answer. That check can err either way. It may refuse a real note that has many commas and numbers, and it may miss stray quotes, which then hide the rows between them. It isn't made on the roads file, or on a decisions file that has just `assign`'s columns.
 
-## A day's work
-Say that Mill Lane passes from the City to the County at x = 200, and five reports come in.
-
-    road,street,owner,width,bridge,centerline
-    R1,Mill Lane,City,8,no,"LINESTRING (0 100, 200 100)"
-    R1,Mill Lane,County,8,no,"LINESTRING (200 100, 400 100)"
-
-    report,x,y,street
-    P1,20,101.5,Mill Ln
-    P2,900,900,
-    P3,200,100,
-    P4,24,100,
-    P5,208,99,
-
-First, see which need a reviewer, with `./potholes assign roads.csv reports.csv > decisions.csv`.
-
-    report,status,owner,road,street,meters,reason,candidates
-    P1,assigned,City,R1,Mill Lane,0.00,,
-    P2,off-network,,,,,,
-    P3,review,,,,,the road changes owner,"City (R1 Mill Lane, 0.00 m) or County (R1 Mill Lane, 0.00 m)"
-    P4,assigned,City,R1,Mill Lane,0.00,,
-    P5,assigned,County,R1,Mill Lane,0.00,,
-
-The reviewer fills in P3's blank owner with one of its candidates, so that its row begins `P3,review,County,`. Reviewers should leave the status alone. Then `./potholes dispatch roads.csv reports.csv --decisions decisions.csv` prints the full list.
-
-    status,owner,road,street,x,y,count,reports
-    job,City,R1,Mill Lane,20.00,101.50,2,P1 and P4
-    job,County,R1,Mill Lane,200.00,100.00,2,P3 and P5
-    off-network,,,,900.00,900.00,1,P2
-
-Had nobody answered, P3 would have a row of its own, `review,,,,200.00,100.00,1,P3`. Add `--owner County` to print just that crew's list.
-
-    status,owner,road,street,x,y,count,reports
-    job,County,R1,Mill Lane,200.00,100.00,2,P3 and P5
-
-- `dispatch` decides each report as `assign` does, so give both the same limits and accuracies.
-- `--decisions` takes any CSV file with the columns `report` and `owner`. A row is ignored if its owner is blank or its report isn't in the reports file, so one file can be kept from day to day. It's a bad row if it gives an owner that the review doesn't list, a second owner for one report, another owner for an assigned report, or any owner for one off the network.
-- That file may also have one `status` column. A row that gives an owner and has the status `assigned`, for a report that now needs review, is a bad row, even if another row answers that review. Replace it with the row that `assign` prints now, and have a reviewer answer that.
-- A report's id mustn't be used again while a decisions file holds it, or the old answer would be taken to be for the new report.
-- In the order of the reports file, each report that has an owner joins that owner's nearest job, if it's within `--radius` (10 m), and otherwise starts one. A job has its first report's position, road and street. Distances are rounded down to a centimeter, and a tie goes to the earlier job.
-- Jobs are listed by owner, and then with the most reports first. Reviews follow, and then reports off the network.
-- `--owner` exits with 2 if that name owns no road.
+### Exit codes
+The commands exit with 1 for a bad row, and with 2 for a bad option, an option that's given twice, an unreadable file or an `--owner` that owns no road. They exit with 3 if output was lost, or 141 if a pipe was closed early.
 
 ## How a report is decided
 Distance is to the edge of the pavement: to the bent centerline, less half the width, and 0 on the road. A report's margin is its accuracy, or `--margin` (3 m) if it has none.
@@ -109,10 +167,23 @@ Street names are compared by this rule, ignoring case:
 
 So "HWY-9" names Highway 9, and "N MLK Boulevard" names N. M.L.K. Blvd. Other spellings, such as Ct for Court, don't match.
 
+## How jobs are made
+`dispatch` decides each report as `assign` does, so give both the same options for the reach and the margins, and the same accuracies.
+
+In the order of the reports file, each report that has an owner joins that owner's nearest job, if it's within `--radius` (10 m), and otherwise starts one. A job has its first report's position, road and street. Distances are rounded down to a centimeter, and a tie goes to the earlier job.
+
+Jobs are listed by owner, and then with the most reports first. Reviews follow, and then reports off the network.
+
+## Limits
 These are the limits of how a report is decided:
 - Positions are whole centimeters, so a split that has to be rounded bends a slanting road slightly. That may move a report that's right at a limit into or out of review, or across the reach, but never between owners.
 - The pavement has round ends, which reach half a width past the end of each stretch. Where a State road of 30 m becomes a City road of 6 m, a report 10 m into the City's part and 4 m off its edge goes to the State. One on the City's pavement never does.
 - Only a whole name counts. "12 Mill Lane" and "Mill" name no street, so such a report is decided by its position alone.
+
+## Speed
+On 100,000 roads and 200,000 reports, `assign` takes about 3 seconds and 140 MB, whatever the reach. Its time grows faster than the files do, and four times as much of both takes about 18 seconds. At the first size `dispatch` takes about as long as `assign`, whatever the reach and the radius, and `compare` takes anything from 20 to 44 seconds, since the old lookup tries every road for each report.
+
+Accuracies of up to 15 m make little difference to those figures. But a review lists every road that's nearly as close, so a very poor accuracy makes a long row. On that map, one of 2 km lists about 40 KB of roads. One of 10,000 km lists them all, which is 4.5 MB, and adds about 0.2 seconds and 20 MB to `assign`, or 35 MB to `compare`.
 
 ## What's proved
 These hold for every map, report and choice of limits (src/promises.stet and `route` in src/network.stet). They start from the roads and reports as they were read, and stop at the verdict: assigned, review or off the network. That's before it's printed, and before any reviewer answers.
@@ -162,7 +233,3 @@ src/model.tests compares all that `assign`, `compare` and `dispatch` print with 
 - The order of `dispatch`'s rows and of a job's reports, that a decided report's road is its owner's first candidate, and `--owner`.
 - That the C lookup picks the closest midpoint and the segment that holds it, and that `compare` counts and lists each report under the right heading.
 - That no report in the made-up town is assigned to anyone but the owner it was made up for.
-
-On 100,000 roads and 200,000 reports, `assign` takes about 3 seconds and 140 MB, whatever the reach. Its time grows faster than the files do, and four times as much of both takes about 18 seconds. At the first size `dispatch` takes about as long as `assign`, whatever the reach and the radius, and `compare` takes about 20 seconds, since the old lookup tries every road for each report.
-
-Accuracies of up to 15 m make little difference to those figures. But a review lists every road that's nearly as close, so a very poor accuracy makes a long row. On that map, one of 2 km lists about 40 KB of roads. One of 10,000 km lists them all, which is 4.5 MB, and adds about 0.2 seconds and 20 MB to `assign`, or 35 MB to `compare`.
