@@ -175,10 +175,17 @@ In the order of the reports file, each report that has an owner joins that owner
 Jobs are listed by owner, and then with the most reports first. Reviews follow, and then reports off the network.
 
 ## Limits
-These are the limits of how a report is decided:
+The program gives no warning of any of these.
+- An accuracy under any other heading, such as `accuracy (m)`, is ignored.
+- A poor accuracy doesn't widen the reach, so that report may be marked off the network.
+- An answer is ignored if a spreadsheet has changed its id, as from 007 to 7.
+- One job may hold reports on a bridge and on the same owner's road below it.
+- A late answer can regroup jobs that a crew already has.
+- "City" and "city" are two owners.
+- Files in degrees aren't refused, and are read as meters.
+- Only a whole name counts. "12 Mill Lane" and "Mill" name no street, so such a report is decided by its position alone.
 - Positions are whole centimeters, so a split that has to be rounded bends a slanting road slightly. That may move a report that's right at a limit into or out of review, or across the reach, but never between owners.
 - The pavement has round ends, which reach half a width past the end of each stretch. Where a State road of 30 m becomes a City road of 6 m, a report 10 m into the City's part and 4 m off its edge goes to the State. One on the City's pavement never does.
-- Only a whole name counts. "12 Mill Lane" and "Mill" name no street, so such a report is decided by its position alone.
 
 ## Speed
 On 100,000 roads and 200,000 reports, `assign` takes about 3 seconds and 140 MB, whatever the reach. Its time grows faster than the files do, and four times as much of both takes about 18 seconds. At the first size `dispatch` takes about as long as `assign`, whatever the reach and the radius, and `compare` takes anything from 20 to 44 seconds, since the old lookup tries every road for each report.
