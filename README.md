@@ -193,50 +193,80 @@ On 100,000 roads and 200,000 reports, `assign` takes about 3 seconds and 140 MB,
 Accuracies of up to 15 m make little difference to those figures. But a review lists every road that's nearly as close, so a very poor accuracy makes a long row. On that map, one of 2 km lists about 40 KB of roads. One of 10,000 km lists them all, which is 4.5 MB, and adds about 0.2 seconds and 20 MB to `assign`, or 35 MB to `compare`.
 
 ## What's proved
-These hold for every map, report and choice of limits (src/promises.stet and `route` in src/network.stet). They start from the roads and reports as they were read, and stop at the verdict: assigned, review or off the network. That's before it's printed, and before any reviewer answers.
-- Every report gets one verdict, by the four steps above, just as if every road on the map had been measured.
-- A report is off the network exactly when no road is within reach.
-- A report within reach that's nearly as close to two owners' roads goes to review, whatever street it names.
-- A report is only assigned to the owner of the nearest road.
+In short, the verdicts and the grouping into jobs are proved, and reading the files, matching street names and printing are only tested. `stet prove` checks the proofs, and `stet test --scripts` runs the tests.
+
+### Verdicts
+These hold for every map, report and choice of reach and margins (src/promises.stet and `route` in src/network.stet). They start from the roads and reports as they were read, and stop at the verdict, before it's printed and before any reviewer answers.
+
+**Every report is decided by the rules.**
+- It gets one verdict, by the four steps above, just as if every road on the map had been measured.
+- It's off the network exactly when no road is within reach.
+- If it's within reach and nearly as close to two owners' roads, it goes to review, whatever street it names.
 - A plain case is always assigned. That's one where the nearest road is within reach, the report names no other owner's street, and every other owner's road is farther by more than the report's margin plus the bridge margin.
-- A report on an owner's pavement, which is within half a width of the centerline, is assigned to that owner or goes to a review that lists that owner.
-- A report is never assigned to an owner whose pavement is out of reach. A reviewer may still give it to one, if its review lists that owner.
-- If a report names a street within reach, and every road of that name is one owner's, it's never assigned to anyone else.
+
+**No report is assigned to the wrong owner.**
+- It's only assigned to the owner of the nearest road, and never to an owner whose pavement is out of reach. A reviewer may still give it to one, if its review lists that owner.
+- If it's on an owner's pavement, which is within half a width of the centerline, it's assigned to that owner or goes to a review that lists that owner.
+- If it names a street within reach, and every road of that name is one owner's, it's never assigned to anyone else.
+
+**The right roads are shown.**
 - An assigned report is shown with the nearest road, and its distance from that road.
 - A review lists every road that's nearly as close and the closest part of the named street, each with its owner, and no other road. Its reason follows the rule in NOTES.md.
-- A report with no accuracy is decided with `--margin`.
+
+**An accuracy affects only its own report.**
 - Nothing about one report, including its accuracy, changes another report's verdict.
+- A report with no accuracy is decided with `--margin`.
 - Making a report's accuracy figure larger never takes it out of review, never assigns it to a different owner, and never moves it on or off the network.
+
+**Splitting a road moves no report between owners.**
 - Splitting a straight road at a point that is exactly on it, once rounded to a centimeter, changes no report's owner, and moves none into or out of review.
-- Splitting any number of roads at points that are less than 2 cm off them, as rounding can leave them, moves no report from one owner to another. Such a split may still move a report that's right at a limit into or out of review, or across the reach.
+- Splitting any number of roads at points that are less than 2 cm off them, as rounding can leave them, moves no report from one owner to another.
 
-The distance to a straight piece of centerline is proved to be the true distance, rounded down to a centimeter (src/geometry.stet). The rules above also rest on two things that are only tested: that the distance to the pavement is exactly that less half the width, and that a report's street is matched to the right roads.
+**Distances are true.** The distance to a straight piece of centerline is the true distance, rounded down to a centimeter (src/geometry.stet). The rules above also rest on two things that are only tested: that the distance to the pavement is exactly that less half the width, and that a report's street is matched to the right roads.
 
-For `compare` (src/comparison.stet), it's proved that the old lookup is given each road's centerline and each report's position, and that the crew sent is the owner of the segment that it answers with. A report counts as "wrong crew" exactly when it's assigned to another owner than that.
+### Answers and jobs
+These hold of `dispatch`'s full list before it's printed, for all reports, verdicts and radii (src/decisions.stet, src/job_promises.stet, src/dispatch.stet and src/jobs.stet).
 
-For `dispatch`, these hold of the full list before it's printed, for all reports, verdicts and radii (src/job_promises.stet, src/dispatch.stet, src/jobs.stet and src/decisions.stet).
+**An answer can only settle a review.**
 - Whatever the decisions file holds, it can only give a report in review to an owner that its review lists. It changes no other verdict.
-- An answer is accepted exactly when it names an assigned report's own owner, or when its status isn't `assigned` and it names a listed owner of a review that hasn't gone to another. That's proved of checking one answer. Reading it and its status from its row, giving the report to that owner, and remembering that for later rows are only tested.
-- Every report is in exactly one row, once. A job holds only reports that were assigned or given to its owner, and any other report stands alone.
-- Each report that has an owner joins the nearest of that owner's earlier jobs within the radius, or the earliest of several, and starts a job if there's none.
+- An answer is accepted exactly when it names an assigned report's own owner, or when its status isn't `assigned` and it names a listed owner of a review that hasn't gone to another. That's proved of checking one answer, and the rest of its handling is only tested.
+
+**Every report is in the right row.**
+- It's in exactly one row, once. A job holds only reports that were assigned or given to its owner, and any other report stands alone.
+- If it has an owner, it joins the nearest of that owner's earlier jobs within the radius, or the earliest of several, and starts a job if there's none.
 - No report is farther than the radius from its job, and no two jobs of one owner are within the radius of each other. Those are true distances, rounded down to a centimeter.
-- Adding reports to the end moves no earlier report to another job, given the same verdicts and answers for the earlier ones. That an answer is still read as being for the same report is only tested.
+- Adding reports to the end moves no earlier report to another job, given the same verdicts and answers for the earlier ones.
+
+### The comparison
+The old lookup is given each road's centerline and each report's position, and the crew sent is the owner of the segment that it answers with. A report counts as "wrong crew" exactly when it's assigned to another owner than that (src/comparison.stet).
 
 ## What's checked at run time
 The C lookup runs in a sandbox. If it named a road or a segment that doesn't exist, or gave too many or too few answers, `compare` would stop with a panic and print no results.
 
 ## What's only tested
-src/model.tests compares all that `assign`, `compare` and `dispatch` print with a plain version, on small generated maps. That and the other tests cover:
-- Reading the files and options (including that a blank or missing accuracy is read as none), passing them to the proved functions, the default limits, matching street names, printing and exit codes.
-- That a stray quote that opens in the header, or in a column that the program reads, never makes a report or an answer vanish. That goes by the column that CSV reads it in.
-- That swapping a period for a space, or one apostrophe for another, never changes which street a report names.
-- That a large reach takes about as long as the default, even if a report is far from every road, or names a street that's far away or missing.
-- That memory doesn't grow with a name's length times the number of points.
-- The exact distance to the pavement's edge, and which roads are marked as named.
-- The order of a review's candidates, that none is repeated, and which of several equally near roads is shown.
-- That an extra point, an extra row or a new road id in the roads file is a split in the proofs' sense (src/splits.tests).
-- That what `assign` printed works as a decisions file, guarded cells included, which rows of that file are ignored, and which line is named as bad.
-- That what `assign` printed, left untouched, never settles a review, whatever has changed since.
-- The order of `dispatch`'s rows and of a job's reports, that a decided report's road is its owner's first candidate, and `--owner`.
-- That the C lookup picks the closest midpoint and the segment that holds it, and that `compare` counts and lists each report under the right heading.
-- That no report in the made-up town is assigned to anyone but the owner it was made up for.
+src/model.tests compares all that `assign`, `compare` and `dispatch` print with a plain version, on small generated maps. That and the other tests check the following.
+
+**Input and output**
+- The files and options are read correctly, with their defaults, and passed to the proved functions. A blank or missing accuracy is read as none.
+- The results are printed correctly, with the right exit codes.
+- A stray quote that CSV reads as opening in the header, or in a column that the program reads, never makes a report or an answer vanish (src/quotes.tests).
+
+**Roads and names**
+- Street names match by the rule above, and the right roads are marked as named. Swapping a period for a space, or one apostrophe for another, changes no match (src/street_names.tests).
+- The distance to the pavement's edge is exact.
+- A review's candidates are in order and aren't repeated, and the right one of several equally near roads is shown.
+- An extra point, an extra row or a new road id in the roads file is a split in the proofs' sense (src/splits.tests).
+
+**Answers and jobs**
+- An answer and its status are read from their row, for the same report however many are added. The report goes to that owner, on its first candidate, and later rows are checked against that.
+- The right rows of a decisions file are ignored, and the right line is named as bad.
+- What `assign` printed works as a decisions file, guarded cells included. Left untouched, it never settles a review, whatever has changed since.
+- `dispatch`'s rows and a job's reports are in order, and `--owner` prints just that owner's jobs.
+
+**The comparison and the town**
+- The C lookup picks the closest midpoint and the segment that holds it, and `compare` counts and lists each report under the right heading.
+- No report in the made-up town is assigned to anyone but the owner it was made up for.
+
+**Time and memory**
+- A large reach takes about as long as the default, even if a report is far from every road, or names a street that's far away or missing.
+- Memory doesn't grow with a name's length times the number of points.
