@@ -5,7 +5,7 @@ spec fn is_nearest(segments: [Segment], segment: Segment, point: Point) -> Bool 
   segments.has(segment) and every other in segments { gap(segment, point) <= gap(other, point) }
 }
 
-// A report's margin, said without `limits_for`, so that the rules would fail if that were wrong.
+// Rule 12's margin, said without `limits_for`, so that the rules would fail if that were wrong.
 spec fn margin_of(report: Report, limits: Limits) -> Int {
   if report.accuracy is some(accuracy) { max(accuracy, 2) } else { limits.margin }
 }
@@ -286,7 +286,8 @@ pub proof fn no_close_road_is_hidden_from_review(
   }
 }
 
-// Rule 12. This is the whole rule for a verdict, with the limits just as they were given.
+// Rule 12, with no accuracy. This is the whole rule for a verdict, with the limits as they were
+// given.
 pub proof fn no_accuracy_leaves_the_limits_alone(
   segments: [Segment],
   reports: [Report],
