@@ -1,6 +1,6 @@
 # Whose Road Is That Pothole
 
-`potholes` is a command for a line that takes pothole reports. It works out who maintains the road that each report is on, by its distance to the road itself, and gives each crew its list of jobs. A report that could belong to two owners is set aside for a person to review.
+`potholes` is a command for a city's pothole reporting line. It works out who maintains the road that each report is on, by its distance to the road itself, and gives each crew its list of jobs. A report that could belong to two owners is set aside for a person to review.
 
 It can also run the city's older C lookup (legacy/), which picks the road with the closest midpoint, and list the reports that went to the wrong crew.
 
@@ -204,7 +204,7 @@ These hold for every map, report and choice of reach and margins (src/promises.s
 - If it's within reach and nearly as close to two owners' roads, it goes to review, whatever street it names.
 - A plain case is always assigned. That's one where the nearest road is within reach, the report names no other owner's street, and every other owner's road is farther by more than the report's margin plus the bridge margin.
 
-**No report is assigned to the wrong owner.**
+**A report is only assigned to the owner of its road.**
 - It's only assigned to the owner of the nearest road, and never to an owner whose pavement is out of reach. A reviewer may still give it to one, if its review lists that owner.
 - If it's on an owner's pavement, which is within half a width of the centerline, it's assigned to that owner or goes to a review that lists that owner.
 - If it names a street within reach, and every road of that name is one owner's, it's never assigned to anyone else.
@@ -213,7 +213,7 @@ These hold for every map, report and choice of reach and margins (src/promises.s
 - An assigned report is shown with the nearest road, and its distance from that road.
 - A review lists every road that's nearly as close and the closest part of the named street, each with its owner, and no other road. Its reason follows the rule in NOTES.md.
 
-**An accuracy affects only its own report.**
+**An accuracy affects only its own report's verdict.**
 - Nothing about one report, including its accuracy, changes another report's verdict.
 - A report with no accuracy is decided with `--margin`.
 - Making a report's accuracy figure larger never takes it out of review, never assigns it to a different owner, and never moves it on or off the network.
@@ -253,7 +253,7 @@ src/model.tests compares all that `assign`, `compare` and `dispatch` print with 
 
 **Roads and names**
 - Street names match by the rule above, and the right roads are marked as named. Swapping a period for a space, or one apostrophe for another, changes no match (src/street_names.tests).
-- The distance to the pavement's edge is exact.
+- The distance to the pavement's edge is the distance to the centerline, less half the width.
 - A review's candidates are in order and aren't repeated, and the right one of several equally near roads is shown.
 - An extra point, an extra row or a new road id in the roads file is a split in the proofs' sense (src/splits.tests).
 
